@@ -1,0 +1,49 @@
+// Ships, and the voyages that they repeat.
+
+// An island's position in the chart's list of islands.
+pub type IslandId = Size
+
+// A ship's position in the fleet.
+pub type ShipId = Size
+
+// Where a ship is on each day of its cycle, from day 1. It's none for a day at sea.
+pub type Voyage = List<IslandId?> where it.size > 0
+
+pub data Ship { name: Text, voyage: Voyage }
+
+// A ship's visit to an island.
+pub data Call { day: Int, island: IslandId }
+
+// The number of days after which the voyage repeats.
+pub fn Ship.cycle(self) -> Int { @voyage.size }
+
+// Returns the island that the ship calls at on this day, if any. No ship sails before day 1.
+pub fn Ship.island_on(self, day: Int) -> IslandId? {
+  if day < 1 { none } else { @voyage[(day - 1) % @voyage.size] }
+}
+
+// This is how a pupil reads a timetable: take a day of the first voyage, and keep adding the cycle.
+pub proof fn voyages_repeat(ship: Ship, first_day: Int, repeats: Int, day: Int) {
+  require 1 <= first_day <= ship.voyage.size, repeats >= 0
+  require day == first_day + repeats * ship.voyage.size
+  claim ship.island_on(day) == ship.voyage[first_day - 1]
+}
+
+// Returns the calls of the first voyage, in order.
+pub fn Ship.calls(self) -> List<Call> {
+  var calls = List<Call>()
+  for index, stop in @voyage {
+    if stop is some(island) { calls.push(Call { day: index + 1, island }) }
+  }
+
+  calls
+}
+
+// Returns the ship's first call after this day.
+pub fn Ship.call_after(self, day: Int) -> Call? {
+  for later in day + 1..=day + @cycle() {
+    if @island_on(later) is some(island) { return Call { day: later, island } }
+  }
+
+  none
+}
