@@ -1,5 +1,7 @@
 // Helpers that several modules' tests share.
+import ./charts { Chart, Island }
 import ./delivery { Leg }
+import ./geometry { Point }
 import ./ships { Call, IslandId, Ship }
 
 // Makes a ship from one character for each day: an island's digit, or a dot for a day at sea.
@@ -15,4 +17,11 @@ pub fn leg(id: Size, from: (IslandId, Int), to: (IslandId, Int)) -> Leg {
     collected: Call { island: from.0, day: from.1 },
     dropped: Call { island: to.0, day: to.1 },
   }
+}
+
+// Four islands in a row. From the west they're 3, the start (0), 1 and home (2).
+pub fn row_of_islands() -> Chart {
+  places = [("Auk Rock", 280.0), ("Beacon Cay", 480.0), ("Coral Isle", 680.0), ("Dune Head", 80.0)]
+  islands = places.map(((name, x)) => Island { name, at: Point { x, y: 200.0 } })
+  Chart { islands, start: 0, home: 2 }
 }
