@@ -14,6 +14,12 @@ pub data Ship { name: Text, voyage: Voyage }
 // A ship's visit to an island.
 pub data Call { day: Int, island: IslandId }
 
+// A ship's passage from one call to its next.
+pub data Crossing { from: IslandId, to: IslandId }
+
+// The same for both directions between two islands.
+pub fn Crossing.lane(self) -> (IslandId, IslandId) { (min(@from, @to), max(@from, @to)) }
+
 // The number of days after which the voyage repeats.
 pub fn Ship.cycle(self) -> Int { @voyage.size }
 
@@ -37,6 +43,15 @@ pub fn Ship.calls(self) -> List<Call> {
   }
 
   calls
+}
+
+// Returns a voyage's crossings, including the one back to its first stop.
+pub fn Ship.crossings(self) -> List<Crossing> {
+  calls = @calls()
+  List.filled_by(calls.size, i => Crossing {
+    from: calls[i].island,
+    to: calls[(i + 1) % calls.size].island,
+  })
 }
 
 // Returns the ship's first call after this day.
