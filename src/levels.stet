@@ -1,0 +1,21 @@
+// How large a puzzle is, and how much help its sheet gives.
+
+pub table Level | islands: Size | ships: Size | longest_cycle: Int | last_day: Int {
+  easy          | 6             | 4           | 8                  | 18
+  medium        | 8             | 5           | 10                 | 24
+  hard          | 9             | 6           | 12                 | 28
+}
+
+// A shorter cycle would need more columns than a timetable has room for.
+pub const shortest_cycle = 4
+
+// The fewest and the most ships that carry the letter.
+pub table leg_range(level: Level) -> (Int, Int) {
+  :easy   => (2, 3)
+  :medium => (3, 3)
+  :hard   => (4, 4)
+}
+
+// A near miss is a ship that calls on the very day of a drop. It catches out a pupil who forgets
+// that it can't collect the letter.
+pub fn Level.has_near_miss(self) -> Bool { self != :easy }

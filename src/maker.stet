@@ -1,0 +1,107 @@
+// Makes a puzzle by adjusting one ship's sailings at a time, until the quickest delivery is a
+// surprise. This search only proposes, and puzzles.stet decides what's fair.
+import random { Rng }
+import ./charts { Chart }
+import ./decoys
+import ./delivery { Leg }
+import ./levels { Level, shortest_cycle }
+import ./names
+import ./puzzles { Puzzle }
+import ./sailings
+import ./ships { IslandId, Ship }
+
+pub type Seed = Int where it >= 0
+
+type Twist = wrong_way | first_ship_leaves
+
+// What the search is aiming for.
+data Goal { chart: Chart, level: Level, twist: Twist }
+
+// Some charts have no good puzzle, so it's quicker to move on to another than to keep trying.
+const adjustments_for_each_chart = 4000
+
+// Any more tracks between two islands would be hard to tell apart.
+const most_tracks_in_a_lane = 2
+
+// The same level and seed always give the same puzzle.
+pub fn make(level: Level, seed: Seed) -> Puzzle {
+  var rng = random.stream(seed, Int(level))
+  twist: Twist = if rng.chance(0.5) { :wrong_way } else { :first_ship_leaves }
+  loop {
+    chart = charts.invent(edit rng, level.islands)
+    fleet = Goal { chart, level, twist }.search(edit rng) else continue
+    return Puzzle(chart, fleet, level.last_day) catch _ { continue }
+  }
+}
+
+// Keeps each adjustment that's no worse, so that the fleet can drift between equally good ones.
+fn Goal.search(self, edit rng: Rng) -> List<Ship>? {
+  lanes = @chart.lanes()
+  ship_names = names.for_ships(edit rng, @level.ships).sorted()
+  var fleet =
+    ship_names.map(name => Ship { name, voyage: sailings.invent(edit rng, @chart, lanes) })
+  var fewest = @fleet_faults(fleet) + @route_faults(fleet)
+  for _ in 0..adjustments_for_each_chart {
+    id = rng.below(fleet.size)
+    adjusted = sailings.adjust(edit rng, @chart, lanes, fleet[id])
+    previous = replace(edit fleet[id].voyage, adjusted)
+
+    // Solving the puzzle is the slow part, so it's skipped if the fleet is worse already.
+    var faults = @fleet_faults(fleet)
+    if faults <= fewest { faults += @route_faults(fleet) }
+    if faults == 0 { return fleet }
+    if faults <= fewest { fewest = faults } else { fleet[id].voyage = previous }
+  }
+
+  none
+}
+
+// Says how far the quickest route is from being a good answer. The weights only steer the search.
+fn Goal.route_faults(self, fleet: [Ship]) -> Int {
+  route = delivery.quickest(fleet, puzzles.errand(@chart, @level.last_day)) else return 100
+  min(route.rivals, 2) + @answer_faults(fleet, route.legs) + 2 * @twist_faults(fleet, route.legs[0])
+}
+
+// Each ship has a cycle of its own, every island is served, and no lane is crowded.
+fn Goal.fleet_faults(self, fleet: [Ship]) -> Int {
+  cycles =
+    fleet.map(ship => ship.cycle()).filter(days => shortest_cycle <= days <= @level.longest_cycle)
+  crossings = fleet.flat_map(ship => ship.crossings())
+  served = Set.of(crossings.map(crossing => crossing.from))
+  var tracks = Map<(IslandId, IslandId), Int>()
+  for crossing in crossings { tracks.increment(crossing.lane()) }
+
+  (fleet.size - Set.of(cycles).size)
+    + (@chart.islands.size - served.size)
+    + tracks.values().sum(count => max(count - most_tracks_in_a_lane, 0))
+}
+
+// The answer takes the level's number of ships, and needs more than their first voyages.
+fn Goal.answer_faults(self, fleet: [Ship], legs: [Leg]) -> Int {
+  (fewest_legs, most_legs) = levels.leg_range(@level)
+  max(fewest_legs - legs.size, 0) + max(legs.size - most_legs, 0) + unmet([
+    Set.of(legs.map(leg => leg.ship)).size == legs.size,
+    legs.any(leg => leg.collected.day > fleet[leg.ship].cycle()),
+    puzzles.lets_any_ship_leave(fleet, puzzles.posting(@chart), legs),
+    not @level.has_near_miss() or legs[..legs.size - 1].any(leg => is_near_miss(fleet, leg)),
+  ])
+}
+
+fn is_near_miss(fleet: [Ship], leg: Leg) -> Bool {
+  fleet.count(ship => ship.island_on(leg.dropped.day) == leg.dropped.island) > 1
+}
+
+// A twist is no surprise unless a ship that heads for home is there to be taken in its place.
+fn Goal.twist_faults(self, fleet: [Ship], first: Leg) -> Int {
+  decoy = decoys.find(@chart, fleet, first)
+  goes_wrong_way = puzzles.goes_wrong_way(@chart, fleet, first)
+  unmet(match @twist {
+    :wrong_way => [goes_wrong_way, decoy is some(ship) and ship.day <= first.collected.day + 2]
+    :first_ship_leaves => [
+      not goes_wrong_way,
+      decoy is some(ship) and ship.day < first.collected.day,
+    ]
+  })
+}
+
+fn unmet(wishes: [Bool]) -> Int { wishes.count(is_met => not is_met) }
