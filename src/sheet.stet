@@ -1,0 +1,83 @@
+// The pupil's page. It's drawn without looking at the answer.
+import markup
+import ./geometry { Point }
+import ./levels { Level }
+import ./puzzles { Puzzle }
+import ./svg { Box, Font, content_width, margin }
+import ./timetables { Filling }
+
+const title = "Letters by Passing Ships"
+
+const rules: List<Text> = [
+  "A ship can collect the letter from a barrel only on a later day than it was dropped off, never on the same day.",
+  "The letter may wait in a barrel while ships come and go. It may stay aboard past other islands, and into the next voyage.",
+  "Each ship calls at its islands in order and then starts again, so add its number of days to find its next visit.",
+]
+
+// This is more than any answer needs, so the number of boxes gives nothing away.
+const answer_columns = 5
+
+table filling(level: Level) -> Filling {
+  :easy   => :every_voyage
+  :medium => :first_voyages(2)
+  :hard   => :first_voyages(1)
+}
+
+pub fn draw(puzzle: Puzzle, level: Level, edition: Str) -> Text {
+  area = Box { x: margin, y: 616.0, width: content_width, height: 384.0 }
+  svg.page(title, edition, [
+    svg.text(margin, 62.0, title, Font { size: 30.0, is_bold: true, is_serif: true }),
+    blank("Name", 560.0, 62.0, 44.0, 196.0),
+    question(puzzle),
+    svg.group(
+      "rules",
+      List.filled_by(
+        rules.size,
+        i => svg.text(margin, 559.0 + 19.0 * F64(i), "{i + 1}. {rules[i]}"),
+      ),
+    ),
+    timetables.draw(puzzle, filling(level), area),
+    svg.heading(1028.0, "Your route"),
+    blank("The letter gets home on day", 556.0, 1028.0, 182.0, 62.0),
+    answer_boxes(1040.0),
+  ])
+}
+
+fn question(puzzle: Puzzle) -> Html {
+  chart = puzzle.chart
+  story = "On day {puzzles.posting(chart).day} you drop a letter in the mail barrel at {chart.name(chart.start)}. Passing ships can carry it from barrel to barrel."
+  ask = "How soon can it get home to {chart.name(chart.home)}, and which ships must carry it?"
+  svg.group("question", [
+    svg.text(margin, 92.0, story, Font { size: 14.0 }),
+    svg.text(margin, 113.0, ask, Font { size: 14.0, is_bold: true }),
+  ])
+}
+
+// A label, and a line to write on that starts this far to its right.
+fn blank(label: Str, x: F64, y: F64, indent: F64, length: F64) -> Html {
+  from = Point { x: x + indent, y: y + 2.0 }
+  "{svg.text(x, y, label, Font { is_bold: true })}{svg.line(from, Point { ..from, x: from.x + length }, svg.ink)}"
+}
+
+fn answer_boxes(top: F64) -> Html {
+  label_width = 110.0
+  width = (content_width - label_width) / F64(answer_columns)
+  height = 25.0
+  var parts = List<Html>()
+  for row, label in ["Ship", "Collects on day", "Drops it off at", "on day"] {
+    y = top + F64(row) * height
+    parts.push(svg.text(margin + label_width - 8.0, y + 17.0, label, Font { anchor: :end }))
+    for column in 0..answer_columns {
+      x = margin + label_width + F64(column) * width
+      parts.push(svg.rect(Box { x, y, width, height }, "white", svg.rule_color))
+      if row == 0 {
+        parts.push(svg.text(x + 4.0, y + 11.0, timetables.ordinal(column + 1), Font {
+          size: 9.0,
+          color: svg.faint_ink,
+        }))
+      }
+    }
+  }
+
+  svg.group("your-route", parts)
+}
