@@ -45,6 +45,10 @@ pub fn pair(point: Point) -> Text { "{number(point.x)},{number(point.y)}" }
 // The role names the group for whoever edits or reads the file.
 pub fn group(role: Str, parts: [Html]) -> Html { "<g class='{role}'>\n{parts}</g>\n" }
 
+pub fn placed(corner: Point, scale: F64, picture: Html) -> Html {
+  "<g transform='translate({pair(corner)}) scale({scale.to_fixed(2)})'>\n{picture}</g>\n"
+}
+
 pub fn text(x: F64, y: F64, words: Str, font: Font = Font {}) -> Html {
   weight = if font.is_bold { "bold" } else { "normal" }
   family = if font.is_serif { "Georgia, 'Times New Roman', serif" } else { "inherit" }

@@ -1,0 +1,9 @@
+import ./fixtures { row_of_islands, ship }
+
+test "a ship that goes there and back has two tracks, either side of the lane" {
+  [there, back] = lay(row_of_islands(), [ship("0.1.")]) else panic("expected two tracks")
+  expect there.from == back.to and there.to == back.from
+  expect there.point_at(0.5) == Point { x: 380.0, y: 183.0 } and there.heading_at(0.5) == 0.0
+  expect back.point_at(0.5) == Point { x: 380.0, y: 217.0 } and back.heading_at(0.5) == 180.0
+  expect there.part(0.25, 0.75).point_at(0.5) == there.point_at(0.5)
+}
