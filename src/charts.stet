@@ -11,8 +11,8 @@ pub const height = 400.0
 const side_margin = 72.0
 const top_margin = 54.0
 const island_spacing = 155.0
-const lane_clearance = 90.0
-const longest_lane = 350.0
+const lane_clearance = 76.0
+const longest_lane = 400.0
 
 // An island counts as farther from home only if it's by this much, which is plain without a ruler.
 pub const visible_gap = 60.0
@@ -40,23 +40,30 @@ pub fn Chart.is_right_way(self, island: IslandId) -> Bool {
 }
 
 // Returns a chart with home at one side, and a start from which there's a right and a wrong way.
-pub fn invent(edit rng: Rng, island_count: Size) -> Chart {
+// It takes at least this many crossings to sail from one to the other.
+pub fn invent(edit rng: Rng, island_count: Size, crossings: Size = 2) -> Chart {
   loop {
     places = scatter(edit rng, island_count) else continue
     side = if rng.chance(0.5) { 1.0 } else { -1.0 }
     home = places.find_max_by(place => side * place.x) else panic("there are islands")
     island_names = names.for_islands(edit rng, island_count)
     islands = List.filled_by(island_count, i => Island { name: island_names[i], at: places[i] })
-    chart = Chart { islands, start: rng.below(island_count), home }
-    if is_promising(chart) { return chart }
+    var chart = Chart { islands, start: home, home }
+    lanes = chart.lanes()
+    if lanes.any(neighbours => neighbours.size < 2) { continue }
+    for start in 0..island_count {
+      chart.start = start
+      if is_good_start(chart, lanes, crossings) { return chart }
+    }
   }
 }
 
-fn is_promising(chart: Chart) -> Bool {
-  lanes = chart.lanes()
+fn is_good_start(chart: Chart, lanes: Lanes, crossings: Size) -> Bool {
   exits = lanes[chart.start]
-  lanes.all(neighbours => neighbours.size >= 2)
-    and not exits.has(chart.home)
+  var nearby = copy exits
+  for _ in 2..crossings { nearby += nearby.flat_map(island => lanes[island]) }
+
+  not nearby.has(chart.home)
     and exits.any(island => chart.is_wrong_way(island))
     and exits.any(island => chart.is_right_way(island))
 }

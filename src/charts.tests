@@ -23,3 +23,12 @@ test "invented islands are apart, and the start has a wrong way" (seed: u32) {
     for a in 0..b { expect chart.distance(a, b) >= 155.0 }
   }
 }
+
+test "home can be kept three crossings from the start" {
+  var rng = random.new(each(0..5))
+  chart = invent(edit rng, 9, 3)
+  lanes = chart.lanes()
+  expect lanes[chart.start].all(
+    island => island != chart.home and not lanes[island].has(chart.home)
+  )
+}

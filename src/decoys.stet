@@ -1,7 +1,7 @@
 // The ship that a pupil is tempted to take first.
 import ./charts { Chart }
 import ./delivery { Errand, Leg }
-import ./ships { Call, Ship, ShipId }
+import ./ships { Call, IslandId, Ship, ShipId }
 
 pub data Decoy { ship: ShipId, day: Int }
 
@@ -17,6 +17,22 @@ pub fn find(chart: Chart, fleet: [Ship], first_leg: Leg) -> Decoy? {
   }
 
   decoys.min_by(decoy => decoy.day)
+}
+
+// Given enough time, the decoy leads home without any help from the answer's first ship.
+pub fn Decoy.is_a_real_choice(self, chart: Chart, fleet: [Ship], first_leg: Leg) -> Bool {
+  var reached = List<IslandId>()
+  for call in fleet[@ship].calls() { reached.push(call.island) }
+
+  // Each round adds at least one more ship, if there's any to change to.
+  for _ in 1..fleet.size {
+    for id, ship in fleet {
+      if id == first_leg.ship or not reached.any(island => ship.serves(island)) { continue }
+      for call in ship.calls() { reached.push_unique(call.island) }
+    }
+  }
+
+  reached.has(chart.home)
 }
 
 // Returns the earliest day on which a letter that takes the decoy can be home, if it's in time.

@@ -14,3 +14,11 @@ test "a letter on the decoy may stay aboard or change ships" {
   expect decoy.arrival_day([ship("01......2"), ship(".12.")], errand) == 7
   expect decoy.arrival_day([ship("01")], errand) is none
 }
+
+test "a decoy that only leads back to the answer's ship is no real choice" {
+  decoy = Decoy { ship: 0, day: 1 }
+  first = leg(1, (0, 2), (2, 3))
+  expect not decoy.is_a_real_choice(row_of_islands(), [ship("01"), ship(".02")], first)
+  fleet = [ship("01"), ship(".02"), ship("32"), ship("13")]
+  expect decoy.is_a_real_choice(row_of_islands(), fleet, first)
+}

@@ -1,9 +1,11 @@
-// How large a puzzle is, and how much help its sheet gives.
+// How large and how tricky a puzzle is.
 
-pub table Level | islands: Size | ships: Size | longest_cycle: Int | last_day: Int {
-  easy          | 6             | 4           | 8                  | 18
-  medium        | 8             | 5           | 10                 | 24
-  hard          | 9             | 6           | 12                 | 28
+// `crossings` is the fewest that it takes to sail from the start to home.
+pub table Level | islands: Size | crossings: Size | ships: Size | longest_cycle: Int
+    | last_day: Int {
+  easy   | 6 | 2 | 4 | 9  | 18
+  medium | 8 | 2 | 5 | 10 | 24
+  hard   | 9 | 3 | 6 | 12 | 28
 }
 
 // A shorter cycle would need more columns than a timetable has room for.

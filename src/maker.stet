@@ -28,29 +28,31 @@ pub fn make(level: Level, seed: Seed) -> Puzzle {
   var rng = random.stream(seed, Int(level))
   twist: Twist = if rng.chance(0.5) { :wrong_way } else { :first_ship_leaves }
   loop {
-    chart = charts.invent(edit rng, level.islands)
+    chart = charts.invent(edit rng, level.islands, level.crossings)
     fleet = Goal { chart, level, twist }.search(edit rng) else continue
     return Puzzle(chart, fleet, level.last_day) catch _ { continue }
   }
 }
 
-// Keeps each adjustment that's no worse, so that the fleet can drift between equally good ones.
+// Keeps each adjustment that's no worse, and now and then a slightly worse one, to leave a dead
+// end.
 fn Goal.search(self, edit rng: Rng) -> List<Ship>? {
   lanes = @chart.lanes()
   ship_names = names.for_ships(edit rng, @level.ships).sorted()
   var fleet =
     ship_names.map(name => Ship { name, voyage: sailings.invent(edit rng, @chart, lanes) })
-  var fewest = @fleet_faults(fleet) + @route_faults(fleet)
+  var current = @fleet_faults(fleet) + @route_faults(fleet)
   for _ in 0..adjustments_for_each_chart {
     id = rng.below(fleet.size)
     adjusted = sailings.adjust(edit rng, @chart, lanes, fleet[id])
     previous = replace(edit fleet[id].voyage, adjusted)
+    allowed = if rng.below(30) == 0 { current + 1 } else { current }
 
-    // Solving the puzzle is the slow part, so it's skipped if the fleet is worse already.
+    // Solving the puzzle is the slow part, so it's skipped if the fleet is too bad already.
     var faults = @fleet_faults(fleet)
-    if faults <= fewest { faults += @route_faults(fleet) }
+    if faults <= allowed { faults += @route_faults(fleet) }
     if faults == 0 { return fleet }
-    if faults <= fewest { fewest = faults } else { fleet[id].voyage = previous }
+    if faults <= allowed { current = faults } else { fleet[id].voyage = previous }
   }
 
   none
@@ -94,14 +96,16 @@ fn is_near_miss(fleet: [Ship], leg: Leg) -> Bool {
 // A twist is no surprise unless a ship that heads for home is there to be taken in its place.
 fn Goal.twist_faults(self, fleet: [Ship], first: Leg) -> Int {
   decoy = decoys.find(@chart, fleet, first)
-  goes_wrong_way = puzzles.goes_wrong_way(@chart, fleet, first)
-  unmet(match @twist {
-    :wrong_way => [goes_wrong_way, decoy is some(ship) and ship.day <= first.collected.day + 2]
-    :first_ship_leaves => [
-      not goes_wrong_way,
-      decoy is some(ship) and ship.day < first.collected.day,
-    ]
-  })
+  (wants_wrong_way, latest_decoy_day) = match @twist {
+    :wrong_way => (true, first.collected.day + 2)
+    :first_ship_leaves => (false, first.collected.day - 1)
+  }
+
+  unmet([
+    puzzles.goes_wrong_way(@chart, fleet, first) == wants_wrong_way,
+    decoy is some(ship) and ship.day <= latest_decoy_day,
+    decoy is some(ship) and ship.is_a_real_choice(@chart, fleet, first),
+  ])
 }
 
 fn unmet(wishes: [Bool]) -> Int { wishes.count(is_met => not is_met) }

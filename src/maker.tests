@@ -4,7 +4,8 @@ test "a puzzle has its level's size, and ships on different cycles" {
   expect puzzle.chart.islands.size == level.islands
   expect levels.leg_range(level).0 <= puzzle.answer.size <= levels.leg_range(level).1
   expect Set.of(puzzle.fleet.map(ship => ship.cycle())).size == level.ships
-  expect decoys.find(puzzle.chart, puzzle.fleet, puzzle.answer[0]) is not none
+  expect decoys.find(puzzle.chart, puzzle.fleet, puzzle.answer[0]) is some(decoy)
+    and decoy.is_a_real_choice(puzzle.chart, puzzle.fleet, puzzle.answer[0])
 }
 
 test "a seed gives one puzzle, and another seed gives another" {

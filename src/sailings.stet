@@ -4,7 +4,7 @@ import ./charts { Chart, Lanes }
 import ./ships { IslandId, Ship, Voyage }
 
 pub const most_stops = 4
-const day_of_sailing = 130.0  // How far a ship goes across the chart in a day, with a fair wind.
+const day_of_sailing = 160.0  // How far a ship goes across the chart in a day, with a fair wind.
 
 pub fn invent(edit rng: Rng, chart: Chart, lanes: Lanes) -> Voyage {
   stops = round_trip(edit rng, lanes)
@@ -34,14 +34,14 @@ fn round_trip(edit rng: Rng, lanes: Lanes) -> List<IslandId> {
   }
 }
 
-// Longer crossings take more days, and any of them may take a day extra.
+// Longer crossings take more days, and any of them may take a day or two extra.
 fn schedule(edit rng: Rng, chart: Chart, stops: [IslandId]) -> Voyage {
   var days = List<IslandId?>()
   for i, island in stops {
     distance = chart.distance(island, stops[(i + 1) % stops.size])
     crossing = (distance / day_of_sailing).round().to_int() else panic("the chart is finite")
     days.push(island)
-    days.grow_by(crossing - 1 + rng.below(2), none)
+    days.grow_by(crossing - 1 + rng.below(3), none)
   }
 
   shifted(edit rng, days)

@@ -35,6 +35,8 @@ pub proof fn voyages_repeat(ship: Ship, first_day: Int, repeats: Int, day: Int) 
   claim ship.island_on(day) == ship.voyage[first_day - 1]
 }
 
+pub fn Ship.serves(self, island: IslandId) -> Bool { @voyage.any(stop => stop == island) }
+
 // Returns the calls of the first voyage, in order.
 pub fn Ship.calls(self) -> List<Call> {
   var calls = List<Call>()
