@@ -3,6 +3,7 @@ import markup
 import math { tau }
 import random { Rng }
 import ./charts { Chart, Island }
+import ./delivery { Leg }
 import ./geometry { Point }
 import ./liveries
 import ./puzzles { Puzzle }
@@ -19,9 +20,11 @@ const coast_color = "#8d7a4a"
 // An island is roughly an ellipse with these radii.
 const island_radii = Point { x: 42.0, y: 32.0 }
 
-pub fn draw(puzzle: Puzzle) -> Html {
+// The tracks that these legs follow are highlighted.
+pub fn draw(puzzle: Puzzle, legs: [Leg]) -> Html {
   chart = puzzle.chart
   all_tracks = tracks.lay(chart, puzzle.fleet)
+  followed = all_tracks.filter(each => legs.any(leg => each.is_followed(puzzle.fleet, leg)))
   frame = Box { x: 0.0, y: 0.0, width: charts.width, height: charts.height }
   svg.group("chart", [
     svg.rect(frame, sea, svg.ink),
@@ -32,6 +35,7 @@ pub fn draw(puzzle: Puzzle) -> Html {
     ),
     ornaments(chart, all_tracks),
     svg.group("islands", List.filled_by(chart.islands.size, id => island(chart, id))),
+    svg.group("route", followed.map(each => highlight(each))),
     svg.group("tracks", all_tracks.map(each => track(each, puzzle.fleet[each.ship]))),
   ])
 }
@@ -44,6 +48,10 @@ fn track(whole: Track, ship: Ship) -> Html {
     "<path d='M0,0 L-10,-5 L-8,0 L-10,5 Z' transform='translate({svg.pair(curve.to)}) rotate({svg.number(curve.heading_at(1.0))})' fill='{livery.color}'/>",
     liveries.boat(whole.ship, ship, curve.point_at(0.42), curve.heading_at(0.42)),
   ])
+}
+
+fn highlight(whole: Track) -> Html {
+  "<path d='{path_of(offshore(whole))}' fill='none' stroke='{svg.highlight}' stroke-width='16' stroke-linecap='round'/>\n"
 }
 
 fn path_of(curve: Track) -> Text {

@@ -42,14 +42,14 @@ pub fn Event.describe(self, puzzle: Puzzle, day: Int) -> Text {
   match self {
     :posted(island) => "Posted in the barrel at {chart.name(island)}."
     :waits(island) =>
-      "Waits in the barrel at {chart.name(island)}." + @remark(puzzle, island, day, "Let ", " go.")
+      "Waits in the barrel at {chart.name(island)}." + @remark(puzzle, island, day, "Lets ", " go.")
     :collected(ship, island) => "{fleet[ship].name} collects it from {chart.name(island)}."
     :at_sea(ship) => "At sea aboard {fleet[ship].name}."
     :stays_aboard(ship, island) => "Stays aboard {fleet[ship].name} at {chart.name(island)}."
     :dropped(ship, island) if island == chart.home =>
       "{fleet[ship].name} brings it home to {chart.name(island)}!"
     :dropped(ship, island) => "{fleet[ship].name} drops it off at {chart.name(island)}."
-      + @remark(puzzle, island, day, "Too late for ", ".")
+      + @remark(puzzle, island, day, "Just misses ", ".")
   }
 }
 

@@ -14,9 +14,9 @@ test "the diary has every day, and names the ships that don't take the letter" {
     "Waits in the barrel at Auk Rock.",
     "Kestrel collects it from Auk Rock.",
     "At sea aboard Kestrel.",
-    "Kestrel drops it off at Dune Head. Too late for Lark.",
+    "Kestrel drops it off at Dune Head. Just misses Lark.",
     "Waits in the barrel at Dune Head.",
-    "Waits in the barrel at Dune Head. Let Lark go.",
+    "Waits in the barrel at Dune Head. Lets Lark go.",
     "Otter collects it from Dune Head.",
     "Stays aboard Otter at Beacon Cay.",
     "At sea aboard Otter.",

@@ -1,11 +1,12 @@
 // letters [--level LEVEL] [--seed N] FOLDER
 import cli
 import io
+import ./key
 import ./levels { Level }
 import ./maker { Seed }
 import ./sheet
 
-// Makes a timetable puzzle, and saves its sheet in FOLDER as an SVG file.
+// Makes a timetable puzzle, and saves its sheet and its key in FOLDER as SVG files.
 data Options {
   folder: cli.File,
   level: Level = :medium,  // how hard the puzzle is
@@ -21,9 +22,12 @@ fn save_puzzle(folder: Path, level: Level, seed: Seed) {
   puzzle = maker.make(level, seed)
   edition = "Puzzle {seed}, {level.name}"
   io.make_folders(folder)
-  name = "{level.name}-{seed}-sheet.svg"
-  io.save("{folder}/{name}", sheet.draw(puzzle, level, edition))
-  Console.print(name)
+  pages = [("sheet", sheet.draw(puzzle, level, edition)), ("key", key.draw(puzzle, edition))]
+  for (page, picture) in pages {
+    name = "{level.name}-{seed}-{page}.svg"
+    io.save("{folder}/{name}", picture)
+    Console.print(name)
+  }
 }
 
 fn main() -> u8 {

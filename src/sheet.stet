@@ -30,7 +30,7 @@ pub fn draw(puzzle: Puzzle, level: Level, edition: Str) -> Text {
     svg.text(margin, 62.0, title, Font { size: 30.0, is_bold: true, is_serif: true }),
     blank("Name", 560.0, 62.0, 44.0, 196.0),
     question(puzzle),
-    svg.placed(Point { x: margin, y: 130.0 }, 1.0, chart_picture.draw(puzzle)),
+    svg.placed(Point { x: margin, y: 130.0 }, 1.0, chart_picture.draw(puzzle, [])),
     svg.group(
       "rules",
       List.filled_by(

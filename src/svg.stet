@@ -7,6 +7,7 @@ pub const content_width = 760.0
 
 pub const ink = "#22303c"
 pub const faint_ink = "#5d6b78"
+pub const highlight = "#ffd93b"
 pub const rule_color = "#b4bfc8"
 
 pub type Anchor = start | middle | end

@@ -4,13 +4,14 @@ import ./geometry { Point }
 import ./liveries
 import ./puzzles { Puzzle }
 import ./sailings { most_stops }
-import ./ships { Call, ShipId }
+import ./ships { ShipId }
 import ./svg { Box, Font }
 
 // What the timetables show.
 pub type Filling =
   | every_voyage
   | first_voyages(Size)  // The rest are blank, for the pupil to work out.
+  | answer               // Every voyage, with the calls at which the letter changes hands marked.
 
 const gap = 12.0
 const title_height = 24.0
@@ -58,9 +59,12 @@ fn timetable(puzzle: Puzzle, id: ShipId, filling: Filling, box: Box) -> Html {
 
     for voyage in 0..voyages {
       place = Box { ..label, x: label.x + stop_width + F64(voyage) * cell_width, width: cell_width }
-      cells.push(
-        cell(filling, voyage, Call { ..call, day: call.day + voyage * ship.cycle() }, place)
-      )
+      day = call.day + voyage * ship.cycle()
+      cells.push(match filling {
+        :every_voyage => cell(day, false, place)
+        :first_voyages(count) => cell(if voyage < count { day } else { none }, false, place)
+        :answer => cell(day, changes_hands(puzzle, id, day), place)
+      })
     }
 
     parts.push(svg.group("stop", cells))
@@ -86,11 +90,15 @@ fn title_bar(puzzle: Puzzle, id: ShipId, box: Box) -> Html {
   ])
 }
 
-fn cell(filling: Filling, voyage: Int, call: Call, box: Box) -> Html {
-  frame = svg.rect(box, "white", svg.rule_color)
-  if filling is :first_voyages(count) and voyage >= count { return frame }
-  day = svg.text(box.x + box.width / 2.0, baseline(box), "{call.day}", Font { anchor: :middle })
-  "{frame}{day}"
+fn cell(day: Int?, is_marked: Bool, box: Box) -> Html {
+  frame = svg.rect(box, if is_marked { svg.highlight } else { "white" }, svg.rule_color)
+  number = day else return frame
+  font = Font { anchor: :middle, is_bold: is_marked }
+  "{frame}{svg.text(box.x + box.width / 2.0, baseline(box), "{number}", font)}"
+}
+
+fn changes_hands(puzzle: Puzzle, id: ShipId, day: Int) -> Bool {
+  puzzle.answer.any(leg => leg.ship == id and (leg.collected.day == day or leg.dropped.day == day))
 }
 
 fn baseline(box: Box) -> F64 { box.y + box.height / 2.0 + 4.5 }

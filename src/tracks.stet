@@ -1,5 +1,6 @@
 // Works out the curves that the ships follow across the chart.
 import ./charts { Chart }
+import ./delivery { Leg }
 import ./geometry { Point }
 import ./ships { Crossing, Ship, ShipId }
 
@@ -29,6 +30,16 @@ pub fn lay(chart: Chart, fleet: [Ship]) -> List<Track> {
   }
 
   tracks
+}
+
+// A ship calls at an island once in each voyage, so the island that it leaves picks out the track.
+pub fn Track.is_followed(self, fleet: [Ship], leg: Leg) -> Bool {
+  if leg.ship != @ship { return false }
+  for day in leg.collected.day..leg.dropped.day {
+    if fleet[@ship].island_on(day) == @crossing.from { return true }
+  }
+
+  false
 }
 
 pub fn Track.point_at(self, fraction: F64) -> Point {

@@ -1,0 +1,132 @@
+// The teacher's page, with the answer and the reasons for it.
+import markup
+import ./chart_picture
+import ./decoys
+import ./diary { Event }
+import ./geometry { Point }
+import ./liveries
+import ./puzzles { Puzzle }
+import ./svg { Box, Font, content_width, margin }
+import ./timetables
+
+const title = "Letters by Passing Ships: Key"
+
+pub fn draw(puzzle: Puzzle, edition: Str) -> Text {
+  svg.page(title, edition, [
+    svg.text(margin, 62.0, title, Font { size: 30.0, is_bold: true, is_serif: true }),
+    answer(puzzle),
+    svg.placed(Point { x: margin, y: 128.0 }, 0.72, chart_picture.draw(puzzle, puzzle.answer)),
+    notes(puzzle, Point { x: 602.0, y: 142.0 }),
+    svg.heading(442.0, "The letter, day by day"),
+    day_by_day(puzzle, Box { x: margin, y: 452.0, width: content_width, height: 292.0 }),
+    svg.heading(772.0, "The timetables, with each collection and drop marked"),
+    timetables.draw(puzzle, :answer, Box {
+      x: margin,
+      y: 782.0,
+      width: content_width,
+      height: 362.0,
+    }),
+  ])
+}
+
+fn answer(puzzle: Puzzle) -> Html {
+  arrival =
+    "The letter gets home to {puzzle.chart.name(puzzle.chart.home)} on day {puzzle.arrival_day()}."
+  carriers = puzzle.answer.map(leg => puzzle.fleet[leg.ship].name).join(", then ")
+  svg.group("answer", [
+    svg.text(margin, 92.0, arrival, Font { size: 16.0, is_bold: true }),
+    svg.text(margin, 113.0, "It goes by {carriers}. No other route is as quick.", Font {
+      size: 14.0,
+    }),
+  ])
+}
+
+fn twist(puzzle: Puzzle) -> Text {
+  Puzzle { chart, fleet, .. } = puzzle
+  first = puzzle.answer[0]
+  ship = fleet[first.ship].name
+  if puzzles.goes_wrong_way(chart, fleet, first) {
+    "Go the wrong way. {ship} takes the letter to {chart.name(first.dropped.island)}, which is farther from home than where it began."
+  } else {
+    "Let the first ship leave. The letter stays in its barrel until {ship} calls on day {first.collected.day}."
+  }
+}
+
+// Says what becomes of a pupil's likeliest wrong start.
+fn trap(puzzle: Puzzle) -> Text? {
+  Puzzle { chart, fleet, .. } = puzzle
+  decoy = try decoys.find(chart, fleet, puzzle.answer[0])
+  ending = match decoy.arrival_day(fleet, puzzles.errand(chart, 2 * puzzle.last_day)) {
+    some(day) => "gets there on day {day} at the earliest"
+    none => "still isn't there on day {2 * puzzle.last_day}"
+  }
+
+  "{fleet[decoy.ship].name} sets off toward home on day {decoy.day}, but a letter that sails then {ending}."
+}
+
+fn notes(puzzle: Puzzle, corner: Point) -> Html {
+  var paragraphs: List<(Text, Text)> = [("The twist", twist(puzzle))]
+  if trap(puzzle) is some(words) { paragraphs.push(("The trap", words)) }
+
+  var parts = List<Html>(), y = corner.y
+  for (heading, words) in paragraphs {
+    parts.push(svg.text(corner.x, y, heading, Font { size: 17.0, is_bold: true, is_serif: true }))
+    y += 21.0
+    for line in wrap(words, 31) {
+      parts.push(svg.text(corner.x, y, line))
+      y += 18.0
+    }
+
+    y += 22.0
+  }
+
+  svg.group("notes", parts)
+}
+
+fn wrap(words: Str, columns: Int) -> List<Text> {
+  var lines = List<Text>()
+  for word in words.words() {
+    if edit lines.last() is some(line) and line.size + 1 + word.size <= columns {
+      line.add(" {word}")
+    } else {
+      lines.push(word)
+    }
+  }
+
+  lines
+}
+
+// Lists the days in two columns. A day aboard has its ship's color, and a day's wait has a barrel.
+fn day_by_day(puzzle: Puzzle, area: Box) -> Html {
+  events = diary.of(puzzle)
+  rows = events.size.ceil_div(2)
+  width = (area.width - 12.0) / 2.0
+  height = area.height / F64(rows)
+  svg.group("diary", List.filled_by(events.size, day => {
+    x = if day < rows { area.x } else { area.x + area.width - width }
+    diary_row(puzzle, day, events[day], Box {
+      x,
+      y: area.y + F64(day % rows) * height,
+      width,
+      height,
+    })
+  }))
+}
+
+fn diary_row(puzzle: Puzzle, day: Int, event: Event, box: Box) -> Html {
+  icon_at = Point { x: box.x + 62.0, y: box.y + box.height / 2.0 }
+  (fill, icon) = match event.ship() {
+    some(id) => (liveries.of(id).tint, liveries.boat(id, puzzle.fleet[id], icon_at))
+    none => ("white", chart_picture.barrel(icon_at))
+  }
+
+  // A line that names several ships is set smaller, to fit. A letter is about half as wide as tall.
+  words = event.describe(puzzle, day)
+  size = min(12.5, (box.width - 86.0) / (0.47 * F64(words.size)))
+  svg.group("day", [
+    svg.rect(box, fill, svg.rule_color),
+    icon,
+    svg.text(box.x + 6.0, icon_at.y + 4.5, "Day {day}", Font { size: 12.0, is_bold: true }),
+    svg.text(box.x + 83.0, icon_at.y + 4.5, words, Font { size }),
+  ])
+}
