@@ -1,0 +1,187 @@
+#!/usr/bin/env python3
+"""Solves puzzles from their printed sheets alone, and compares the answers with their keys.
+
+This shares no code or method with the program: it reads the SVG files with a real XML parser, and
+moves the letter forward a day at a time. An argument sets how many seeds to try at each level.
+"""
+import math
+import os
+import re
+import subprocess
+import sys
+from xml.etree import ElementTree
+
+SVG = "{http://www.w3.org/2000/svg}"
+HIGHLIGHT = "#ffd93b"
+
+
+def groups(element, role):
+    return [group for group in element.iter(SVG + "g") if group.get("class") == role]
+
+
+def texts(element):
+    return [text.text for text in element.iter(SVG + "text")]
+
+
+def prose(page, role):
+    return " ".join(texts(groups(page, role)[0]))
+
+
+class Sheet:
+    """What a pupil can read off a page's chart and timetables."""
+
+    def __init__(self, page):
+        self.places, self.cycles, self.stops, banners = {}, {}, {}, {}
+        for island in groups(page, "island"):
+            word, kind, *banner = texts(island)
+            label = island.find(SVG + "text")
+            self.places[f"{word} {kind}"] = (float(label.get("x")), float(label.get("y")) - 5)
+            banners.update({text: f"{word} {kind}" for text in banner})
+        self.start, self.home = banners["START"], banners["HOME"]
+
+        for table in groups(page, "timetable"):
+            _, ship, repeats = texts(groups(table, "ship")[0])
+            cycle = self.cycles[ship] = int(re.fullmatch(r"repeats every (\d+) days", repeats)[1])
+            self.stops[ship] = []
+            for island, *days in map(texts, groups(table, "stop")):
+                assert days == [str(int(days[0]) + i * cycle) for i in range(len(days))]
+                self.stops[ship].append((island, int(days[0])))
+
+    def island(self, ship, day):
+        for island, first in self.stops[ship]:
+            if day >= first and (day - first) % self.cycles[ship] == 0:
+                return island
+
+    def ships_at(self, island, day):
+        return [ship for ship in self.stops if self.island(ship, day) == island]
+
+    def from_home(self, island):
+        return math.dist(self.places[island], self.places[self.home])
+
+    def solve(self, beginning=None, takes_next_ship=False):
+        """Returns quickest journeys, each a list of the barrel or ship that ends each day.
+
+        Keeping two for each place is enough to tell whether there's more than one.
+        """
+        journeys = [beginning or [self.start]]
+        for day in range(len(journeys[0]), 200):
+            ways = {}
+            for journey in journeys:
+                place = journey[-1]
+                if place in self.stops:
+                    moves = [place, self.island(place, day)]
+                else:
+                    ships = self.ships_at(place, day)
+                    moves = ships if ships and takes_next_ship else ships + [place]
+                for move in filter(None, moves):
+                    ways.setdefault(move, []).append(journey + [move])
+            if self.home in ways:
+                return ways[self.home]
+            journeys = [journey for found in ways.values() for journey in found[:2]]
+        return []
+
+    def diary_line(self, journey, day):
+        before, after = journey[day - 1], journey[day]
+        if day == 0:
+            return f"Posted in the barrel at {after}."
+        if before in self.stops and after in self.stops:
+            island = self.island(after, day)
+            return f"Stays aboard {after} at {island}." if island else f"At sea aboard {after}."
+        if after in self.stops:
+            return f"{after} collects it from {before}."
+        if after == self.home:
+            return f"{before} brings it home to {after}!"
+        others = " and ".join(ship for ship in self.ships_at(after, day) if ship != before)
+        if before == after:
+            return f"Waits in the barrel at {after}." + (others and f" Lets {others} go.")
+        return f"{before} drops it off at {after}." + (others and f" Just misses {others}.")
+
+    def ends_of(self, path):
+        """Returns the islands that a drawn curve joins."""
+        numbers = [float(number) for number in re.findall(r"-?[\d.]+", path.get("d"))]
+        return tuple(
+            min(self.places, key=lambda island: math.dist(self.places[island], end))
+            for end in (numbers[:2], numbers[-2:])
+        )
+
+
+def check_sheet(sheet, page):
+    question = prose(page, "question")
+    assert f"On day 0 you drop a letter in the mail barrel at {sheet.start}." in question
+    assert f"home to {sheet.home}," in question
+    assert len(set(sheet.cycles.values())) == len(sheet.cycles), "two ships share a cycle"
+    assert all(HIGHLIGHT not in part.attrib.values() for part in page.iter()), "a giveaway"
+
+    drawn = [(texts(track)[0], *sheet.ends_of(track[0])) for track in groups(page, "track")]
+    listed = [
+        (ship[0], stops[i - 1][0], stops[i][0])
+        for ship, stops in sheet.stops.items()
+        for i in range(len(stops))
+    ]
+    assert sorted(drawn) == sorted(listed), "the chart and the timetables disagree"
+
+
+def check_answer(sheet, key):
+    """Returns the one quickest journey."""
+    journeys = sheet.solve()
+    assert len(journeys) == 1, f"{len(journeys)} answers"
+    journey = journeys[0]
+    assert all(len(slow) > len(journey) for slow in sheet.solve(takes_next_ship=True))
+
+    changes = [day for day in range(1, len(journey)) if journey[day] != journey[day - 1]]
+    ships = ", then ".join(journey[day] for day in changes[::2])
+    assert prose(key, "answer").startswith(
+        f"The letter gets home to {sheet.home} on day {len(journey) - 1}. It goes by {ships}."
+    )
+    assert [texts(row)[-2:] for row in groups(key, "day")] == [
+        [f"Day {day}", sheet.diary_line(journey, day)] for day in range(len(journey))
+    ]
+
+    marked = [
+        (int(text.text), texts(table)[1])
+        for table in groups(key, "timetable")
+        for row in groups(table, "stop")
+        for box, text in zip(row, row[1:])
+        if box.get("fill") == HIGHLIGHT
+    ]
+    assert sorted(marked) == [(day, journey[day - i % 2]) for i, day in enumerate(changes)]
+
+    crossings = []
+    for collected, dropped in zip(changes[::2], changes[1::2]):
+        days = range(collected, dropped + 1)
+        calls = list(filter(None, (sheet.island(journey[collected], day) for day in days)))
+        crossings += zip(calls, calls[1:])
+    assert {sheet.ends_of(path) for path in groups(key, "route")[0]} == set(crossings)
+    return journey
+
+
+def check_notes(sheet, key, journey):
+    notes = prose(key, "notes")
+    boarded = next(day for day, place in enumerate(journey) if place != sheet.start)
+    ship = journey[boarded]
+    barrel = next(place for place in journey[boarded:] if place != ship)
+    if f"Go the wrong way. {ship} takes the letter to {barrel}," in notes:
+        assert sheet.from_home(barrel) > sheet.from_home(sheet.start)
+    else:
+        assert "Let the first ship leave." in notes and f"{ship} calls on day {boarded}." in notes
+        assert any(sheet.ships_at(sheet.start, day) for day in range(1, boarded))
+
+    decoy, day, ending = re.search(r"(\w+) sets off toward home on day (\d+), (.*)", notes).groups()
+    assert sheet.island(decoy, int(day)) == sheet.start
+    arrival = len(sheet.solve(beginning=[sheet.start] * int(day) + [decoy])[0]) - 1
+    if late := re.search(r"still isn't there on day (\d+)", ending):
+        assert arrival > int(late[1])
+    else:
+        assert f"gets there on day {arrival} at the earliest" in ending
+
+
+for level in ["easy", "medium", "hard"]:
+    for seed in range(int(sys.argv[1]) if sys.argv[1:] else 25):
+        print(level, seed, flush=True)
+        command = [os.environ["PROGRAM"], "--level", level, "--seed", str(seed), "."]
+        names = subprocess.check_output(command, text=True).split()
+        page, key = (ElementTree.parse(name).getroot() for name in names)
+        sheet = Sheet(page)
+        check_sheet(sheet, page)
+        assert vars(Sheet(key)) == vars(sheet), "the key is for another puzzle"
+        check_notes(sheet, key, check_answer(sheet, key))
