@@ -18,3 +18,18 @@
 5. Always taking the next ship never solves the puzzle.
 6. The sheet has all that a pupil needs to find the key's answer, and doesn't give it away.
 7. The key accounts for every day, including the waits in barrels.
+
+## Other rules
+- The letter is posted on day 0, and the ships sail from day 1.
+- It may stay aboard past any number of islands, and into a ship's next voyage. It's home on the
+  day that a ship drops it off there.
+- A ship calls at one island a day at most. If two ships call on one day, either is "the next ship".
+- Every ship has a different cycle, and every island has a ship.
+- The answer uses no ship twice, and needs some ship's second or later voyage.
+- There's always a tempting ship that leaves the start toward home, no more than two days after the
+  answer's first ship. It can get the letter home, though later.
+- In a medium or hard puzzle, another ship calls on the very day of one drop, and can't collect.
+- The seed chooses the twist. The sheet always has five answer columns, and timetables that run at
+  least to the level's last day, so that neither hints at the answer.
+- Files of the same name are replaced. The exit code is 2 for a wrong command line, and 1 if a file
+  can't be saved.
