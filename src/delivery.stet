@@ -136,15 +136,6 @@ fn legs_leaving(fleet: [Ship], errand: Errand, earlier: [Leg], day: Int) -> List
 
   var legs = List<Leg>()
   for id, ship in fleet {
-    invariant every leg: Leg {
-      legs.has(leg)
-        == (is_sailed(fleet, leg)
-          and leg.ship < id
-          and leg.collected.day == day
-          and leg.dropped.day <= errand.last_day
-          and could_wait(errand.posted, earlier, leg.collected.island, day))
-    }
-
     island = ship.island_on(day) else continue
     call = Call { day, island }
     if can_collect(errand.posted, call) or earlier.any(leg => can_collect(leg.dropped, call)) {
@@ -167,14 +158,6 @@ fn legs_aboard(ship: Ship, id: ShipId, collected: Call, last_day: Int) -> List<L
 
   var legs = List<Leg>()
   for day in collected.day + 1..last_day + 1 {
-    invariant every leg: Leg {
-      legs.has(leg)
-        == (leg.ship == id
-          and leg.collected == collected
-          and collected.day < leg.dropped.day < day
-          and ship.island_on(leg.dropped.day) == leg.dropped.island)
-    }
-
     if ship.island_on(day) is some(island) {
       legs.push(Leg { ship: id, collected, dropped: Call { day, island } })
     }

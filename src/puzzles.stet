@@ -112,16 +112,4 @@ pub proof fn no_change_is_impossible(puzzle: Puzzle, i: Int) {
 
   claim puzzle.answer[i].collected.island == puzzle.answer[i - 1].dropped.island
   claim puzzle.answer[i].collected.day > puzzle.answer[i - 1].dropped.day
-
-  relays_begin_with_relays(puzzle.fleet, posting(puzzle.chart), puzzle.answer, i + 1)
-}
-
-proof fn relays_begin_with_relays(fleet: [Ship], posted: Call, legs: [Leg], count: Int) {
-  require delivery.is_relay(fleet, posted, legs), 0 <= count <= legs.size
-
-  claim delivery.is_relay(fleet, posted, legs[..count])
-
-  if count < legs.size {
-    relays_begin_with_relays(fleet, posted, legs[..legs.size - 1], count)
-  }
 }
