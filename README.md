@@ -25,7 +25,8 @@ always make the same puzzle. That usually takes less than a second.
 
 ## What's proved
 
-These hold for every puzzle, before it's drawn (src/puzzles.stet and src/delivery.stet):
+Every puzzle is solved and checked before it's drawn, and one that fails is thrown away. It's proved
+that these hold for any puzzle that passes (src/puzzles.stet and src/delivery.stet):
 
 - The answer gets the letter home. Each ship is where its repeating voyage puts it, and collects the
   letter where it was left, on a later day.
