@@ -175,13 +175,19 @@ def check_notes(sheet, key, journey):
         assert f"gets there on day {arrival} at the earliest" in ending
 
 
-for level in ["easy", "medium", "hard"]:
-    for seed in range(int(sys.argv[1]) if sys.argv[1:] else 25):
-        print(level, seed, flush=True)
-        command = [os.environ["PROGRAM"], "--level", level, "--seed", str(seed), "."]
-        names = subprocess.check_output(command, text=True).split()
-        page, key = (ElementTree.parse(name).getroot() for name in names)
-        sheet = Sheet(page)
-        check_sheet(sheet, page)
-        assert vars(Sheet(key)) == vars(sheet), "the key is for another puzzle"
-        check_notes(sheet, key, check_answer(sheet, key))
+def make(level, seed):
+    """Runs the program, and returns the sheet's page and the key's."""
+    print(level, seed, flush=True)
+    command = [os.environ["PROGRAM"], "--level", level, "--seed", str(seed), "."]
+    names = subprocess.check_output(command, text=True).split()
+    return [ElementTree.parse(name).getroot() for name in names]
+
+
+if __name__ == "__main__":
+    for level in ["easy", "medium", "hard"]:
+        for seed in range(int(sys.argv[1]) if sys.argv[1:] else 25):
+            page, key = make(level, seed)
+            sheet = Sheet(page)
+            check_sheet(sheet, page)
+            assert vars(Sheet(key)) == vars(sheet), "the key is for another puzzle"
+            check_notes(sheet, key, check_answer(sheet, key))
