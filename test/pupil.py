@@ -9,10 +9,30 @@ import os
 import re
 import subprocess
 import sys
+from collections import namedtuple
 from xml.etree import ElementTree
 
 SVG = "{http://www.w3.org/2000/svg}"
 HIGHLIGHT = "#ffd93b"
+ORDINALS = "1st 2nd 3rd 4th 5th 6th 7th".split()
+
+# The table in README.md.
+Level = namedtuple("Level", "last_day filled")
+LEVELS = {
+    "easy": Level(18, math.inf),
+    "medium": Level(24, 2),
+    "hard": Level(28, 1),
+}
+
+# These are the rules that Sheet.solve plays by, so if their meaning changes, it has to change too.
+RULES = [
+    "1. A ship can collect the letter from a barrel only on a later day than it was dropped off,"
+    " never on the same day.",
+    "2. The letter may wait in a barrel while ships come and go."
+    " It may stay aboard past other islands, and into the next voyage.",
+    "3. Each ship calls at its islands in order and then starts again,"
+    " so add its number of days to find its next visit.",
+]
 
 
 def groups(element, role):
@@ -25,6 +45,17 @@ def texts(element):
 
 def prose(page, role):
     return " ".join(texts(groups(page, role)[0]))
+
+
+def frames(element):
+    """Returns the left, top, right and bottom of each rectangle that's directly in the element."""
+    sides = ["x", "y", "width", "height"]
+    boxes = [[float(box.get(side)) for side in sides] for box in element.findall(SVG + "rect")]
+    return [(x, y, x + width, y + height) for x, y, width, height in boxes]
+
+
+def overlap(a, b):
+    return a[0] < b[2] and b[0] < a[2] and a[1] < b[3] and b[1] < a[3]
 
 
 class Sheet:
@@ -105,12 +136,57 @@ class Sheet:
         )
 
 
+def check_words(sheet, page, edition):
+    """Every word outside the timetables is one that any answer would have had."""
+    expected = [
+        "Letters by Passing Ships",
+        "Name",
+        f"On day 0 you drop a letter in the mail barrel at {sheet.start}."
+        " Passing ships can carry it from barrel to barrel.",
+        f"How soon can it get home to {sheet.home}, and which ships must carry it?",
+        *texts(groups(page, "ornaments")[0]),
+        *texts(groups(page, "islands")[0]),
+        *texts(groups(page, "tracks")[0]),
+        *RULES,
+        *(word for table in groups(page, "timetable") for word in texts(table)),
+        "Your route",
+        "The letter gets home on day",
+        *["Ship", *ORDINALS[:5], "Collects on day", "Drops it off at", "on day"],
+        edition,
+    ]
+    assert texts(page) == expected
+    assert texts(groups(page, "ornaments")[0]) in ([], ["N"])
+    assert len(texts(groups(page, "islands")[0])) == 2 * len(sheet.places) + 2
+
+
+def check_timetables(sheet, page, last_day, filled):
+    """Each has just the voyages that it takes to reach the last day, and this many filled in."""
+    for table in groups(page, "timetable"):
+        ship = texts(table)[1]
+        voyages = math.ceil(last_day / sheet.cycles[ship])
+        assert texts(groups(table, "voyages")[0]) == ["Days for each voyage:", *ORDINALS[:voyages]]
+        for row in groups(table, "stop"):
+            boxes, words = frames(row), row.findall(SVG + "text")
+            assert len(boxes) == 1 + voyages and len(words) == 1 + min(filled, voyages)
+            for (left, top, right, bottom), word in zip(boxes, words):
+                assert left < float(word.get("x")) < right and top < float(word.get("y")) < bottom
+
+        first_days = [day for _, day in sheet.stops[ship]]
+        assert first_days == sorted(set(first_days))
+        assert 1 <= first_days[0] and first_days[-1] <= sheet.cycles[ship]
+
+
 def check_sheet(sheet, page):
-    question = prose(page, "question")
-    assert f"On day 0 you drop a letter in the mail barrel at {sheet.start}." in question
-    assert f"home to {sheet.home}," in question
-    assert len(set(sheet.cycles.values())) == len(sheet.cycles), "two ships share a cycle"
+    boxes = frames(groups(page, "your-route")[0])
+    assert len(set(boxes)) == 4 * 5 and len({box[0] for box in boxes}) == 5, "not five columns"
+    parts = [frames(table)[0] for table in groups(page, "timetable")] + boxes
+    assert all(overlap(a, b) == (a is b) for a in parts for b in parts), "one part hides another"
+    for left, top, right, bottom in parts:
+        assert 0 <= left < right <= 840 and 0 <= top < bottom <= 1188, "off the page"
+
     assert all(HIGHLIGHT not in part.attrib.values() for part in page.iter()), "a giveaway"
+    assert len(groups(page, "route")[0]) == 0, "a giveaway"
+    assert len(set(sheet.cycles.values())) == len(sheet.cycles), "two ships share a cycle"
 
     drawn = [(texts(track)[0], *sheet.ends_of(track[0])) for track in groups(page, "track")]
     listed = [
@@ -184,10 +260,13 @@ def make(level, seed):
 
 
 if __name__ == "__main__":
-    for level in ["easy", "medium", "hard"]:
+    for name, level in LEVELS.items():
         for seed in range(int(sys.argv[1]) if sys.argv[1:] else 25):
-            page, key = make(level, seed)
+            page, key = make(name, seed)
             sheet = Sheet(page)
+            check_words(sheet, page, f"Puzzle {seed}, {name}")
+            check_timetables(sheet, page, level.last_day, level.filled)
+            check_timetables(sheet, key, level.last_day, math.inf)
             check_sheet(sheet, page)
             assert vars(Sheet(key)) == vars(sheet), "the key is for another puzzle"
             check_notes(sheet, key, check_answer(sheet, key))
