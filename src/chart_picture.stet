@@ -6,7 +6,6 @@ import ./charts { Chart, Island }
 import ./delivery { Leg }
 import ./geometry { Point }
 import ./liveries
-import ./puzzles { Puzzle }
 import ./ships { IslandId, Ship }
 import ./svg { Box, Font }
 import ./tracks { Track }
@@ -21,10 +20,9 @@ const coast_color = "#8d7a4a"
 const island_radii = Point { x: 42.0, y: 32.0 }
 
 // The tracks that these legs follow are highlighted.
-pub fn draw(puzzle: Puzzle, legs: [Leg]) -> Html {
-  chart = puzzle.chart
-  all_tracks = tracks.lay(chart, puzzle.fleet)
-  followed = all_tracks.filter(each => legs.any(leg => each.is_followed(puzzle.fleet, leg)))
+pub fn draw(chart: Chart, fleet: [Ship], legs: [Leg]) -> Html {
+  all_tracks = tracks.lay(chart, fleet)
+  followed = all_tracks.filter(each => legs.any(leg => each.is_followed(fleet, leg)))
   frame = Box { x: 0.0, y: 0.0, width: charts.width, height: charts.height }
   svg.group("chart", [
     svg.rect(frame, sea, svg.ink),
@@ -36,7 +34,7 @@ pub fn draw(puzzle: Puzzle, legs: [Leg]) -> Html {
     ornaments(chart, all_tracks),
     svg.group("islands", List.filled_by(chart.islands.size, id => island(chart, id))),
     svg.group("route", followed.map(each => highlight(each))),
-    svg.group("tracks", all_tracks.map(each => track(each, puzzle.fleet[each.ship]))),
+    svg.group("tracks", all_tracks.map(each => track(each, fleet[each.ship]))),
   ])
 }
 

@@ -12,15 +12,20 @@ import ./timetables
 const title = "Letters by Passing Ships: Key"
 
 pub fn draw(puzzle: Puzzle, edition: Str) -> Text {
+  Puzzle { chart, fleet, last_day, .. } = puzzle
   svg.page(title, edition, [
     svg.text(margin, 62.0, title, Font { size: 30.0, is_bold: true, is_serif: true }),
     answer(puzzle),
-    svg.placed(Point { x: margin, y: 128.0 }, 0.72, chart_picture.draw(puzzle, puzzle.answer)),
+    svg.placed(
+      Point { x: margin, y: 128.0 },
+      0.72,
+      chart_picture.draw(chart, fleet, puzzle.answer),
+    ),
     notes(puzzle, Point { x: 602.0, y: 142.0 }),
     svg.heading(442.0, "The letter, day by day"),
     day_by_day(puzzle, Box { x: margin, y: 452.0, width: content_width, height: 292.0 }),
     svg.heading(772.0, "The timetables, with each collection and drop marked"),
-    timetables.draw(puzzle, :answer, Box {
+    timetables.draw(chart, fleet, last_day, :answer(puzzle.answer), Box {
       x: margin,
       y: 782.0,
       width: content_width,

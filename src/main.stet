@@ -22,7 +22,10 @@ fn save_puzzle(folder: Path, level: Level, seed: Seed) {
   puzzle = maker.make(level, seed)
   edition = "Puzzle {seed}, {level.name}"
   io.make_folders(folder)
-  pages = [("sheet", sheet.draw(puzzle, level, edition)), ("key", key.draw(puzzle, edition))]
+  pages = [
+    ("sheet", sheet.draw(puzzle.chart, puzzle.fleet, level, edition)),
+    ("key", key.draw(puzzle, edition)),
+  ]
   for (page, picture) in pages {
     name = "{level.name}-{seed}-{page}.svg"
     io.save("{folder}/{name}", picture)

@@ -9,10 +9,10 @@ test "it saves the puzzle in a new folder, and prints what it saved" with scenar
   with_tool(() => {
     expect run_command("--level easy --seed 7 class/monday")
       == CommandResult { stdout: "easy-7-sheet.svg\neasy-7-key.svg\n" }
+    puzzle = maker.make(:easy, 7)
     expect read_file("class/monday/easy-7-sheet.svg")
-      == sheet.draw(maker.make(:easy, 7), :easy, "Puzzle 7, easy")
-    expect read_file("class/monday/easy-7-key.svg")
-      == key.draw(maker.make(:easy, 7), "Puzzle 7, easy")
+      == sheet.draw(puzzle.chart, puzzle.fleet, :easy, "Puzzle 7, easy")
+    expect read_file("class/monday/easy-7-key.svg") == key.draw(puzzle, "Puzzle 7, easy")
   })
 }
 

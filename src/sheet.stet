@@ -1,9 +1,11 @@
-// The pupil's page. It's drawn without looking at the answer.
+// The pupil's page. It isn't given the answer, and package.stet keeps the solver from it.
 import markup
 import ./chart_picture
+import ./charts { Chart }
 import ./geometry { Point }
 import ./levels { Level }
-import ./puzzles { Puzzle }
+import ./puzzles
+import ./ships { Ship }
 import ./svg { Box, Font, content_width, margin }
 import ./timetables { Filling }
 
@@ -24,13 +26,13 @@ table filling(level: Level) -> Filling {
   :hard   => :first_voyages(1)
 }
 
-pub fn draw(puzzle: Puzzle, level: Level, edition: Str) -> Text {
+pub fn draw(chart: Chart, fleet: [Ship], level: Level, edition: Str) -> Text {
   area = Box { x: margin, y: 616.0, width: content_width, height: 384.0 }
   svg.page(title, edition, [
     svg.text(margin, 62.0, title, Font { size: 30.0, is_bold: true, is_serif: true }),
     blank("Name", 560.0, 62.0, 44.0, 196.0),
-    question(puzzle),
-    svg.placed(Point { x: margin, y: 130.0 }, 1.0, chart_picture.draw(puzzle, [])),
+    question(chart),
+    svg.placed(Point { x: margin, y: 130.0 }, 1.0, chart_picture.draw(chart, fleet, [])),
     svg.group(
       "rules",
       List.filled_by(
@@ -38,15 +40,14 @@ pub fn draw(puzzle: Puzzle, level: Level, edition: Str) -> Text {
         i => svg.text(margin, 559.0 + 19.0 * F64(i), "{i + 1}. {rules[i]}"),
       ),
     ),
-    timetables.draw(puzzle, filling(level), area),
+    timetables.draw(chart, fleet, level.last_day, filling(level), area),
     svg.heading(1028.0, "Your route"),
     blank("The letter gets home on day", 556.0, 1028.0, 182.0, 62.0),
     answer_boxes(1040.0),
   ])
 }
 
-fn question(puzzle: Puzzle) -> Html {
-  chart = puzzle.chart
+fn question(chart: Chart) -> Html {
   story = "On day {puzzles.posting(chart).day} you drop a letter in the mail barrel at {chart.name(chart.start)}. Passing ships can carry it from barrel to barrel."
   ask = "How soon can it get home to {chart.name(chart.home)}, and which ships must carry it?"
   svg.group("question", [

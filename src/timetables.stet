@@ -1,17 +1,18 @@
 // Draws the ships' timetables, with a row for each stop and a column for each voyage.
 import markup
+import ./charts { Chart }
+import ./delivery { Leg }
 import ./geometry { Point }
 import ./liveries
-import ./puzzles { Puzzle }
 import ./sailings { most_stops }
-import ./ships { ShipId }
+import ./ships { Ship, ShipId }
 import ./svg { Box, Font }
 
 // What the timetables show.
 pub type Filling =
   | every_voyage
   | first_voyages(Size)  // The rest are blank, for the pupil to work out.
-  | answer               // Every voyage, with the calls at which the letter changes hands marked.
+  | answer(List<Leg>)    // Every voyage, with the calls at which the letter changes hands marked.
 
 const gap = 12.0
 const title_height = 24.0
@@ -19,19 +20,25 @@ const header_height = 16.0
 const stop_width = 122.0
 
 // Lays the timetables out in two columns, to fill the area.
-pub fn draw(puzzle: Puzzle, filling: Filling, area: Box) -> Html {
+pub fn draw(chart: Chart, fleet: [Ship], last_day: Int, filling: Filling, area: Box) -> Html {
   width = (area.width - gap) / 2.0
-  pitch = (area.height + gap) / F64(puzzle.fleet.size.ceil_div(2))
-  svg.group("timetables", List.filled_by(puzzle.fleet.size, id => {
+  pitch = (area.height + gap) / F64(fleet.size.ceil_div(2))
+  svg.group("timetables", List.filled_by(fleet.size, id => {
     x = area.x + F64(id % 2) * (width + gap)
     y = area.y + F64(id / 2) * pitch
-    timetable(puzzle, id, filling, Box { x, y, width, height: pitch - gap })
+    timetable(chart, fleet[id], id, last_day, filling, Box { x, y, width, height: pitch - gap })
   }))
 }
 
-fn timetable(puzzle: Puzzle, id: ShipId, filling: Filling, box: Box) -> Html {
-  ship = puzzle.fleet[id]
-  voyages = puzzle.last_day.ceil_div(ship.cycle())
+fn timetable(
+  chart: Chart,
+  ship: Ship,
+  id: ShipId,
+  last_day: Int,
+  filling: Filling,
+  box: Box,
+) -> Html {
+  voyages = last_day.ceil_div(ship.cycle())
   cell_width = (box.width - stop_width) / F64(voyages)
   row_height = (box.height - title_height - header_height) / F64(most_stops)
   rows_top = box.y + title_height + header_height
@@ -43,7 +50,7 @@ fn timetable(puzzle: Puzzle, id: ShipId, filling: Filling, box: Box) -> Html {
     header.push(svg.text(x, rows_top - 4.0, ordinal(voyage + 1), Font { ..small, anchor: :middle }))
   }
 
-  var parts: List<Html> = [title_bar(puzzle, id, box), svg.group("voyages", header)]
+  var parts: List<Html> = [title_bar(ship, id, box), svg.group("voyages", header)]
   for row, call in ship.calls() {
     label = Box {
       x: box.x,
@@ -54,7 +61,7 @@ fn timetable(puzzle: Puzzle, id: ShipId, filling: Filling, box: Box) -> Html {
 
     var cells: List<Html> = [
       svg.rect(label, "white", svg.rule_color),
-      svg.text(label.x + 8.0, baseline(label), puzzle.chart.name(call.island)),
+      svg.text(label.x + 8.0, baseline(label), chart.name(call.island)),
     ]
 
     for voyage in 0..voyages {
@@ -63,7 +70,7 @@ fn timetable(puzzle: Puzzle, id: ShipId, filling: Filling, box: Box) -> Html {
       cells.push(match filling {
         :every_voyage => cell(day, false, place)
         :first_voyages(count) => cell(if voyage < count { day } else { none }, false, place)
-        :answer => cell(day, changes_hands(puzzle, id, day), place)
+        :answer(legs) => cell(day, changes_hands(legs, id, day), place)
       })
     }
 
@@ -75,8 +82,7 @@ fn timetable(puzzle: Puzzle, id: ShipId, filling: Filling, box: Box) -> Html {
   svg.group("timetable", parts)
 }
 
-fn title_bar(puzzle: Puzzle, id: ShipId, box: Box) -> Html {
-  ship = puzzle.fleet[id]
+fn title_bar(ship: Ship, id: ShipId, box: Box) -> Html {
   livery = liveries.of(id)
   bar = Box { ..box, height: title_height }
   name_font = Font { size: 15.0, color: livery.color, is_bold: true, is_serif: true }
@@ -97,8 +103,8 @@ fn cell(day: Int?, is_marked: Bool, box: Box) -> Html {
   "{frame}{svg.text(box.x + box.width / 2.0, baseline(box), "{number}", font)}"
 }
 
-fn changes_hands(puzzle: Puzzle, id: ShipId, day: Int) -> Bool {
-  puzzle.answer.any(leg => leg.ship == id and (leg.collected.day == day or leg.dropped.day == day))
+fn changes_hands(legs: [Leg], id: ShipId, day: Int) -> Bool {
+  legs.any(leg => leg.ship == id and (leg.collected.day == day or leg.dropped.day == day))
 }
 
 fn baseline(box: Box) -> F64 { box.y + box.height / 2.0 + 4.5 }
