@@ -25,6 +25,8 @@ pub fn Ship.cycle(self) -> Int { @voyage.size }
 
 // Returns the island that the ship calls at on this day, if any. No ship sails before day 1.
 pub fn Ship.island_on(self, day: Int) -> IslandId? {
+  claim if day < 1 { result is none }
+
   if day < 1 { none } else { @voyage[(day - 1) % @voyage.size] }
 }
 
@@ -39,6 +41,10 @@ pub fn Ship.serves(self, island: IslandId) -> Bool { @voyage.any(stop => stop ==
 
 // Returns the calls of the first voyage, in order.
 pub fn Ship.calls(self) -> List<Call> {
+  claim every call: Call {
+    result.has(call) == (call.day <= @voyage.size and @island_on(call.day) == call.island)
+  }
+
   var calls = List<Call>()
   for index, stop in @voyage {
     if stop is some(island) { calls.push(Call { day: index + 1, island }) }

@@ -5,7 +5,7 @@ import ./delivery { Leg }
 import ./geometry { Point }
 import ./liveries
 import ./sailings { most_stops }
-import ./ships { Ship, ShipId }
+import ./ships { Call, IslandId, Ship, ShipId }
 import ./svg { Box, Font }
 
 // What the timetables show.
@@ -13,6 +13,9 @@ pub type Filling =
   | every_voyage
   | first_voyages(Size)  // The rest are blank, for the pupil to work out.
   | answer(List<Leg>)    // Every voyage, with the calls at which the letter changes hands marked.
+
+// An island, and the day of the ship's call there on each voyage.
+data Row { island: IslandId, days: List<Int> }
 
 const gap = 12.0
 const title_height = 24.0
@@ -30,6 +33,44 @@ pub fn draw(chart: Chart, fleet: [Ship], last_day: Int, filling: Filling, area: 
   }))
 }
 
+fn voyages_until(ship: Ship, last_day: Int) -> Int { last_day.ceil_div(ship.cycle()) }
+
+fn rows_until(ship: Ship, last_day: Int) -> List<Row> {
+  // A pupil is never shown a call that the ship doesn't make.
+  claim every row in result {
+    every day in row.days { ship.island_on(day) == row.island }
+  }
+
+  // Nor is any call left out, up to the last day.
+  claim every day: Int {
+    if day <= last_day and ship.island_on(day) is some(island) {
+      any row in result { row.island == island and row.days.has(day) }
+    }
+  }
+
+  calls = ship.calls()
+  rows = calls.map(call => Row {
+    island: call.island,
+    days: List.filled_by(voyages_until(ship, last_day), voyage => call.day + voyage * ship.cycle()),
+  })
+
+  prove every day: Int {
+    if day <= last_day and ship.island_on(day) is some(island) {
+      any row in rows { row.island == island and row.days.has(day) }
+    }
+  } by {
+    if ship.island_on(day) is some(island) {
+      spec first = Call { day: (day - 1) % ship.voyage.size + 1, island }
+      spec voyage = (day - 1) / ship.voyage.size
+      prove calls.has(first)
+      prove voyage < voyages_until(ship, last_day)
+      if calls.find(first) is some(index) { prove rows[index].days[voyage] == day }
+    }
+  }
+
+  rows
+}
+
 fn timetable(
   chart: Chart,
   ship: Ship,
@@ -38,7 +79,8 @@ fn timetable(
   filling: Filling,
   box: Box,
 ) -> Html {
-  voyages = last_day.ceil_div(ship.cycle())
+  rows = rows_until(ship, last_day)
+  voyages = voyages_until(ship, last_day)
   cell_width = (box.width - stop_width) / F64(voyages)
   row_height = (box.height - title_height - header_height) / F64(most_stops)
   rows_top = box.y + title_height + header_height
@@ -51,22 +93,21 @@ fn timetable(
   }
 
   var parts: List<Html> = [title_bar(ship, id, box), svg.group("voyages", header)]
-  for row, call in ship.calls() {
+  for index, row in rows {
     label = Box {
       x: box.x,
-      y: rows_top + F64(row) * row_height,
+      y: rows_top + F64(index) * row_height,
       width: stop_width,
       height: row_height,
     }
 
     var cells: List<Html> = [
       svg.rect(label, "white", svg.rule_color),
-      svg.text(label.x + 8.0, baseline(label), chart.name(call.island)),
+      svg.text(label.x + 8.0, baseline(label), chart.name(row.island)),
     ]
 
-    for voyage in 0..voyages {
+    for voyage, day in row.days {
       place = Box { ..label, x: label.x + stop_width + F64(voyage) * cell_width, width: cell_width }
-      day = call.day + voyage * ship.cycle()
       cells.push(match filling {
         :every_voyage => cell(day, false, place)
         :first_voyages(count) => cell(if voyage < count { day } else { none }, false, place)
@@ -77,7 +118,7 @@ fn timetable(
     parts.push(svg.group("stop", cells))
   }
 
-  height = title_height + header_height + F64(ship.calls().size) * row_height
+  height = title_height + header_height + F64(rows.size) * row_height
   parts.push(svg.rect(Box { ..box, height }, "none", liveries.of(id).color))
   svg.group("timetable", parts)
 }
