@@ -29,13 +29,30 @@ pub fn Chart.distance(self, a: IslandId, b: IslandId) -> F64 {
   @islands[a].at.distance_to(@islands[b].at)
 }
 
+// The first island is at least 15 mm farther from home than the second, in a straight line. This
+// shares nothing with the code that measures, so that a slip there can't change the claims too.
+pub spec fn is_visibly_farther(chart: Chart, far: IslandId, near: IslandId) -> Bool {
+  home = chart.islands.get(chart.home) else return false
+  a = chart.islands.get(far) else return false
+  b = chart.islands.get(near) else return false
+  straight_line(a.at, home.at) >= straight_line(b.at, home.at) + 60.0
+}
+
+spec fn straight_line(a: Point, b: Point) -> F64 {
+  ((a.x - b.x) * (a.x - b.x) + (a.y - b.y) * (a.y - b.y)).sqrt()
+}
+
 // Sailing from the start to this island takes the letter away from home.
 pub fn Chart.is_wrong_way(self, island: IslandId) -> Bool {
+  claim result == is_visibly_farther(self, island, @start)
+
   @distance(island, @home) >= @distance(@start, @home) + visible_gap
 }
 
 // Sailing from the start to this island takes the letter toward home.
 pub fn Chart.is_right_way(self, island: IslandId) -> Bool {
+  claim result == is_visibly_farther(self, @start, island)
+
   @distance(island, @home) + visible_gap <= @distance(@start, @home)
 }
 

@@ -32,3 +32,12 @@ test "home can be kept three crossings from the start" {
     island => island != chart.home and not lanes[island].has(chart.home)
   )
 }
+
+test "a gap of 15 mm is visible, and anything less isn't" {
+  var chart = row_of_islands()
+  for (gap, is_visible) in [(60.0, true), (59.9, false)] {
+    chart.islands[3].at.x = 280.0 - gap
+    chart.islands[1].at.x = 280.0 + gap
+    expect chart.is_wrong_way(3) == is_visible and chart.is_right_way(1) == is_visible
+  }
+}

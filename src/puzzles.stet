@@ -1,8 +1,8 @@
 // The rules that make a chart and a fleet a fair puzzle. A Puzzle can only be made here, so nothing
 // that breaks them can be drawn.
-import ./charts { Chart }
+import ./charts { Chart, is_visibly_farther }
 import ./delivery { Errand, Leg, delivers, last_drop }
-import ./ships { Call, Ship }
+import ./ships { Call, Ship, is_next_call }
 
 pub type Puzzle {
   pub readonly chart: Chart,
@@ -23,13 +23,22 @@ pub type Puzzle {
     }
   }
   // The answer begins with a surprise.
-  claim goes_wrong_way(@chart, @fleet, @answer[0])
+  claim begins_wrong_way(@chart, @fleet, @answer[0])
     or not takes_next_ship(@fleet, posting(@chart), @answer[0])
 
 pub type Flaw = undeliverable | several_answers | next_ship_wins | obvious_start
 
 spec fn is_as_quick(chart: Chart, fleet: [Ship], legs: [Leg], answer: [Leg]) -> Bool {
   delivers(fleet, posting(chart), legs, chart.home, last_drop(posting(chart), answer).day)
+}
+
+// The ship's next island, and the one where it leaves the letter, are both farther from home.
+pub spec fn begins_wrong_way(chart: Chart, fleet: [Ship], leg: Leg) -> Bool {
+  ship = fleet.get(leg.ship) else return false
+  is_visibly_farther(chart, leg.dropped.island, chart.start) and any next: Call {
+    is_next_call(ship, leg.collected.day, next)
+      and is_visibly_farther(chart, next.island, chart.start)
+  }
 }
 
 // No ship calls between the day of the drop and the day on which this leg begins.
@@ -71,7 +80,11 @@ pub fn Puzzle.arrival_day(self) -> Int {
 }
 
 // The letter is posted on the day before the timetables begin, so any ship can be its first.
-pub fn posting(chart: Chart) -> Call { Call { day: 0, island: chart.start } }
+pub fn posting(chart: Chart) -> Call {
+  claim result.day == 0 and result.island == chart.start
+
+  Call { day: 0, island: chart.start }
+}
 
 pub fn errand(chart: Chart, last_day: Int) -> Errand {
   Errand { posted: posting(chart), home: chart.home, last_day }
@@ -79,6 +92,8 @@ pub fn errand(chart: Chart, last_day: Int) -> Errand {
 
 // The ship sets off away from home, and the letter is still that way when it's dropped off.
 pub fn goes_wrong_way(chart: Chart, fleet: [Ship], leg: Leg) -> Bool {
+  claim if result { begins_wrong_way(chart, fleet, leg) }
+
   fleet[leg.ship].call_after(leg.collected.day) is some(next)
     and chart.is_wrong_way(next.island)
     and chart.is_wrong_way(leg.dropped.island)

@@ -62,8 +62,20 @@ pub fn Ship.crossings(self) -> List<Crossing> {
   })
 }
 
+// The ship makes this call, and is at sea from the given day until then.
+pub spec fn is_next_call(ship: Ship, day: Int, call: Call) -> Bool {
+  day < call.day
+    and ship.island_on(call.day) == call.island
+    and every between in day + 1..call.day { ship.island_on(between) is none }
+}
+
 // Returns the ship's first call after this day.
 pub fn Ship.call_after(self, day: Int) -> Call? {
+  claim if result is some(call) { is_next_call(self, day, call) }
+  claim if result is none {
+    every later in day + 1..=day + @voyage.size { @island_on(later) is none }
+  }
+
   for later in day + 1..=day + @cycle() {
     if @island_on(later) is some(island) { return Call { day: later, island } }
   }

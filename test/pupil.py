@@ -14,6 +14,7 @@ from xml.etree import ElementTree
 
 SVG = "{http://www.w3.org/2000/svg}"
 HIGHLIGHT = "#ffd93b"
+VISIBLE_GAP = 60 - 0.3  # 15 mm, less what rounding three places to a tenth can take off.
 ORDINALS = "1st 2nd 3rd 4th 5th 6th 7th".split()
 
 # The table in README.md.
@@ -88,6 +89,13 @@ class Sheet:
 
     def from_home(self, island):
         return math.dist(self.places[island], self.places[self.home])
+
+    def next_island(self, ship, day):
+        later = range(day + 1, day + self.cycles[ship] + 1)
+        return next(filter(None, (self.island(ship, each) for each in later)))
+
+    def is_visibly_farther(self, far, near):
+        return self.from_home(far) >= self.from_home(near) + VISIBLE_GAP
 
     def solve(self, beginning=None, takes_next_ship=False):
         """Returns quickest journeys, each a list of the barrel or ship that ends each day.
@@ -237,7 +245,8 @@ def check_notes(sheet, key, journey):
     ship = journey[boarded]
     barrel = next(place for place in journey[boarded:] if place != ship)
     if f"Go the wrong way. {ship} takes the letter to {barrel}," in notes:
-        assert sheet.from_home(barrel) > sheet.from_home(sheet.start)
+        assert sheet.is_visibly_farther(barrel, sheet.start)
+        assert sheet.is_visibly_farther(sheet.next_island(ship, boarded), sheet.start)
     else:
         assert "Let the first ship leave." in notes and f"{ship} calls on day {boarded}." in notes
         assert any(sheet.ships_at(sheet.start, day) for day in range(1, boarded))
