@@ -9,6 +9,7 @@ import ./names
 import ./puzzles { Puzzle }
 import ./sailings
 import ./ships { IslandId, Ship }
+import ./standards
 
 pub type Seed = Int where it >= 0
 
@@ -25,6 +26,9 @@ const most_tracks_in_a_lane = 2
 
 // The same level and seed always give the same puzzle.
 pub fn make(level: Level, seed: Seed) -> Puzzle {
+  claim result.chart.islands.size == level.islands and result.last_day == level.last_day
+  claim standards.is_good_fleet(level, result.chart, result.fleet)
+
   var rng = random.stream(seed, Int(level))
   twist: Twist = if rng.chance(0.5) { :wrong_way } else { :first_ship_leaves }
   loop {
@@ -37,6 +41,8 @@ pub fn make(level: Level, seed: Seed) -> Puzzle {
 // Keeps each adjustment that's no worse, and now and then a slightly worse one, to leave a dead
 // end.
 fn Goal.search(self, edit rng: Rng) -> List<Ship>? {
+  claim if result is some(found) { standards.is_good_fleet(@level, @chart, found) }
+
   lanes = @chart.lanes()
   ship_names = names.for_ships(edit rng, @level.ships).sorted()
   var fleet =
@@ -60,22 +66,39 @@ fn Goal.search(self, edit rng: Rng) -> List<Ship>? {
 
 // Says how far the quickest route is from being a good answer. The weights only steer the search.
 fn Goal.route_faults(self, fleet: [Ship]) -> Int {
+  claim result >= 0
+
   route = delivery.quickest(fleet, puzzles.errand(@chart, @level.last_day)) else return 100
   min(route.rivals, 2) + @answer_faults(fleet, route.legs) + 2 * @twist_faults(fleet, route.legs[0])
 }
 
 // Each ship has a cycle of its own, every island is served, and no lane is crowded.
 fn Goal.fleet_faults(self, fleet: [Ship]) -> Int {
+  claim result >= 0
+  claim if result == 0 {
+    standards.has_different_cycles(fleet) and standards.serves_every_island(@chart, fleet)
+  }
+
   cycles =
     fleet.map(ship => ship.cycle()).filter(days => shortest_cycle <= days <= @level.longest_cycle)
   crossings = fleet.flat_map(ship => ship.crossings())
-  served = Set.of(crossings.map(crossing => crossing.from))
   var tracks = Map<(IslandId, IslandId), Int>()
   for crossing in crossings { tracks.increment(crossing.lane()) }
 
   (fleet.size - Set.of(cycles).size)
-    + (@chart.islands.size - served.size)
+    + unserved_islands(@chart, fleet)
     + tracks.values().sum(count => max(count - most_tracks_in_a_lane, 0))
+}
+
+fn unserved_islands(chart: Chart, fleet: [Ship]) -> Size {
+  claim if result == 0 { standards.serves_every_island(chart, fleet) }
+
+  var count = 0
+  for island in 0..chart.islands.size {
+    if not fleet.any(ship => ship.serves(island)) { count += 1 }
+  }
+
+  count
 }
 
 // The answer takes the level's number of ships, and needs more than their first voyages.

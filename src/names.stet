@@ -35,6 +35,8 @@ pub fn for_islands(edit rng: Rng, count: Size) -> List<Text> {
 }
 
 pub fn for_ships(edit rng: Rng, count: Size) -> List<Text> {
+  claim result.size == count
+
   one_for_each_initial(edit rng, ship_words, count)
 }
 

@@ -18,11 +18,11 @@ VISIBLE_GAP = 60 - 0.3  # 15 mm, less what rounding three places to a tenth can 
 ORDINALS = "1st 2nd 3rd 4th 5th 6th 7th".split()
 
 # The table in README.md.
-Level = namedtuple("Level", "last_day filled")
+Level = namedtuple("Level", "islands ships last_day filled")
 LEVELS = {
-    "easy": Level(18, math.inf),
-    "medium": Level(24, 2),
-    "hard": Level(28, 1),
+    "easy": Level(6, 4, 18, math.inf),
+    "medium": Level(8, 5, 24, 2),
+    "hard": Level(9, 6, 28, 1),
 }
 
 # These are the rules that Sheet.solve plays by, so if their meaning changes, it has to change too.
@@ -194,7 +194,6 @@ def check_sheet(sheet, page):
 
     assert all(HIGHLIGHT not in part.attrib.values() for part in page.iter()), "a giveaway"
     assert len(groups(page, "route")[0]) == 0, "a giveaway"
-    assert len(set(sheet.cycles.values())) == len(sheet.cycles), "two ships share a cycle"
 
     drawn = [(texts(track)[0], *sheet.ends_of(track[0])) for track in groups(page, "track")]
     listed = [
@@ -203,6 +202,13 @@ def check_sheet(sheet, page):
         for i in range(len(stops))
     ]
     assert sorted(drawn) == sorted(listed), "the chart and the timetables disagree"
+
+
+def check_fleet(sheet, level):
+    assert (len(sheet.places), len(sheet.cycles)) == (level.islands, level.ships)
+    assert len(set(sheet.cycles.values())) == len(sheet.cycles), "two ships share a cycle"
+    served = {island for stops in sheet.stops.values() for island, _ in stops}
+    assert served == set(sheet.places), "an island has no ship"
 
 
 def check_answer(sheet, key):
@@ -277,5 +283,6 @@ if __name__ == "__main__":
             check_timetables(sheet, page, level.last_day, level.filled)
             check_timetables(sheet, key, level.last_day, math.inf)
             check_sheet(sheet, page)
+            check_fleet(sheet, level)
             assert vars(Sheet(key)) == vars(sheet), "the key is for another puzzle"
             check_notes(sheet, key, check_answer(sheet, key))
