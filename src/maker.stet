@@ -28,6 +28,7 @@ const most_tracks_in_a_lane = 2
 pub fn make(level: Level, seed: Seed) -> Puzzle {
   claim result.chart.islands.size == level.islands and result.last_day == level.last_day
   claim standards.is_good_fleet(level, result.chart, result.fleet)
+  claim standards.is_good_answer(level, result.fleet, result.answer)
 
   var rng = random.stream(seed, Int(level))
   twist: Twist = if rng.chance(0.5) { :wrong_way } else { :first_ship_leaves }
@@ -38,10 +39,17 @@ pub fn make(level: Level, seed: Seed) -> Puzzle {
   }
 }
 
+spec fn Goal.has_good_route(self, fleet: [Ship]) -> Bool {
+  route = delivery.quickest(fleet, puzzles.errand(@chart, @level.last_day)) else return false
+  standards.is_good_answer(@level, fleet, route.legs)
+}
+
 // Keeps each adjustment that's no worse, and now and then a slightly worse one, to leave a dead
 // end.
 fn Goal.search(self, edit rng: Rng) -> List<Ship>? {
-  claim if result is some(found) { standards.is_good_fleet(@level, @chart, found) }
+  claim if result is some(found) {
+    standards.is_good_fleet(@level, @chart, found) and @has_good_route(found)
+  }
 
   lanes = @chart.lanes()
   ship_names = names.for_ships(edit rng, @level.ships).sorted()
@@ -67,6 +75,7 @@ fn Goal.search(self, edit rng: Rng) -> List<Ship>? {
 // Says how far the quickest route is from being a good answer. The weights only steer the search.
 fn Goal.route_faults(self, fleet: [Ship]) -> Int {
   claim result >= 0
+  claim if result == 0 { @has_good_route(fleet) }
 
   route = delivery.quickest(fleet, puzzles.errand(@chart, @level.last_day)) else return 100
   min(route.rivals, 2) + @answer_faults(fleet, route.legs) + 2 * @twist_faults(fleet, route.legs[0])
@@ -103,6 +112,9 @@ fn unserved_islands(chart: Chart, fleet: [Ship]) -> Size {
 
 // The answer takes the level's number of ships, and needs more than their first voyages.
 fn Goal.answer_faults(self, fleet: [Ship], legs: [Leg]) -> Int {
+  claim result >= 0
+  claim if result == 0 { standards.is_good_answer(@level, fleet, legs) }
+
   (fewest_legs, most_legs) = levels.leg_range(@level)
   max(fewest_legs - legs.size, 0) + max(legs.size - most_legs, 0) + unmet([
     Set.of(legs.map(leg => leg.ship)).size == legs.size,
@@ -113,6 +125,8 @@ fn Goal.answer_faults(self, fleet: [Ship], legs: [Leg]) -> Int {
 }
 
 fn is_near_miss(fleet: [Ship], leg: Leg) -> Bool {
+  claim if result { standards.another_ship_calls(fleet, leg) }
+
   fleet.count(ship => ship.island_on(leg.dropped.day) == leg.dropped.island) > 1
 }
 
@@ -131,4 +145,8 @@ fn Goal.twist_faults(self, fleet: [Ship], first: Leg) -> Int {
   ])
 }
 
-fn unmet(wishes: [Bool]) -> Int { wishes.count(is_met => not is_met) }
+fn unmet(wishes: [Bool]) -> Size {
+  claim (result == 0) == every i in 0..wishes.size { wishes[i] }
+
+  wishes.count(is_met => not is_met)
+}

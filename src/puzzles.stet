@@ -61,6 +61,10 @@ pub fn Puzzle.new(chart: Chart, fleet: [Ship], last_day: Int) -> Puzzle {
     identical(result.chart, chart) and result.fleet == fleet and result.last_day == last_day
   }
 
+  claim if succeeds {
+    delivery.quickest(fleet, errand(chart, last_day)) is some(route) and result.answer == route.legs
+  }
+
   route = delivery.quickest(fleet, errand(chart, last_day)) else fail Flaw.undeliverable
   if route.rivals > 0 { fail Flaw.several_answers }
   answer = route.legs

@@ -20,6 +20,8 @@ const rules: List<Text> = [
 // This is more than any answer needs, so the number of boxes gives nothing away.
 const answer_columns = 5
 
+claim every level: Level { levels.leg_range(level).1 < answer_columns }
+
 table filling(level: Level) -> Filling {
   :easy   => :every_voyage
   :medium => :first_voyages(2)

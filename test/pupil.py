@@ -18,11 +18,11 @@ VISIBLE_GAP = 60 - 0.3  # 15 mm, less what rounding three places to a tenth can 
 ORDINALS = "1st 2nd 3rd 4th 5th 6th 7th".split()
 
 # The table in README.md.
-Level = namedtuple("Level", "islands ships last_day filled")
+Level = namedtuple("Level", "islands ships carriers last_day filled")
 LEVELS = {
-    "easy": Level(6, 4, 18, math.inf),
-    "medium": Level(8, 5, 24, 2),
-    "hard": Level(9, 6, 28, 1),
+    "easy": Level(6, 4, [2, 3], 18, math.inf),
+    "medium": Level(8, 5, [3], 24, 2),
+    "hard": Level(9, 6, [4], 28, 1),
 }
 
 # These are the rules that Sheet.solve plays by, so if their meaning changes, it has to change too.
@@ -245,6 +245,18 @@ def check_answer(sheet, key):
     return journey
 
 
+def check_standards(sheet, journey, level):
+    """The answer is of the kind that NOTES.md promises."""
+    changes = [day for day in range(1, len(journey)) if journey[day] != journey[day - 1]]
+    collections, drops = changes[::2], changes[1::2]
+    ships = [journey[day] for day in collections]
+    assert len(ships) in level.carriers and drops[-1] <= level.last_day
+    assert len(set(ships)) == len(ships), "a ship is used twice"
+    assert any(day > sheet.cycles[journey[day]] for day in collections), "no later voyage"
+    if level != LEVELS["easy"]:
+        assert any(len(sheet.ships_at(journey[day], day)) > 1 for day in drops[:-1]), "no near miss"
+
+
 def check_notes(sheet, key, journey):
     notes = prose(key, "notes")
     boarded = next(day for day, place in enumerate(journey) if place != sheet.start)
@@ -285,4 +297,6 @@ if __name__ == "__main__":
             check_sheet(sheet, page)
             check_fleet(sheet, level)
             assert vars(Sheet(key)) == vars(sheet), "the key is for another puzzle"
-            check_notes(sheet, key, check_answer(sheet, key))
+            journey = check_answer(sheet, key)
+            check_standards(sheet, journey, level)
+            check_notes(sheet, key, journey)
