@@ -1,14 +1,30 @@
 // The ship that a pupil is tempted to take first.
-import ./charts { Chart }
+import ./charts { Chart, is_visibly_farther }
 import ./delivery { Errand, Leg }
-import ./ships { Call, IslandId, Ship, ShipId }
+import ./ships { Call, IslandId, Ship, ShipId, is_next_call }
 
 pub data Decoy { ship: ShipId, day: Int }
 
+// The ship calls at the start on that day, and its next island is nearer to home.
+pub spec fn leaves_toward_home(chart: Chart, fleet: [Ship], decoy: Decoy) -> Bool {
+  ship = fleet.get(decoy.ship) else return false
+  ship.island_on(decoy.day) == chart.start and any next: Call {
+    is_next_call(ship, decoy.day, next) and is_visibly_farther(chart, chart.start, next.island)
+  }
+}
+
 // Returns the first ship to leave the start toward home, other than the one that the answer takes.
 pub fn find(chart: Chart, fleet: [Ship], first_leg: Leg) -> Decoy? {
+  claim if result is some(decoy) {
+    decoy.ship != first_leg.ship and leaves_toward_home(chart, fleet, decoy)
+  }
+
   var decoys = List<Decoy>()
   for id, ship in fleet {
+    invariant every decoy in decoys {
+      decoy.ship != first_leg.ship and leaves_toward_home(chart, fleet, decoy)
+    }
+
     call = ship.calls().first_where(each => each.island == chart.start) else continue
     next = ship.call_after(call.day) else panic("the ship comes back")
     if id != first_leg.ship and chart.is_right_way(next.island) {

@@ -29,6 +29,7 @@ pub fn make(level: Level, seed: Seed) -> Puzzle {
   claim result.chart.islands.size == level.islands and result.last_day == level.last_day
   claim standards.is_good_fleet(level, result.chart, result.fleet)
   claim standards.is_good_answer(level, result.fleet, result.answer)
+  claim standards.has_tempting_ship(result.chart, result.fleet, result.answer[0])
 
   var rng = random.stream(seed, Int(level))
   twist: Twist = if rng.chance(0.5) { :wrong_way } else { :first_ship_leaves }
@@ -42,6 +43,7 @@ pub fn make(level: Level, seed: Seed) -> Puzzle {
 spec fn Goal.has_good_route(self, fleet: [Ship]) -> Bool {
   route = delivery.quickest(fleet, puzzles.errand(@chart, @level.last_day)) else return false
   standards.is_good_answer(@level, fleet, route.legs)
+    and standards.has_tempting_ship(@chart, fleet, route.legs[0])
 }
 
 // Keeps each adjustment that's no worse, and now and then a slightly worse one, to leave a dead
@@ -131,7 +133,9 @@ fn is_near_miss(fleet: [Ship], leg: Leg) -> Bool {
 }
 
 // A twist is no surprise unless a ship that heads for home is there to be taken in its place.
-fn Goal.twist_faults(self, fleet: [Ship], first: Leg) -> Int {
+fn Goal.twist_faults(self, fleet: [Ship], first: Leg) -> Size {
+  claim if result == 0 { standards.has_tempting_ship(@chart, fleet, first) }
+
   decoy = decoys.find(@chart, fleet, first)
   (wants_wrong_way, latest_decoy_day) = match @twist {
     :wrong_way => (true, first.collected.day + 2)

@@ -1,6 +1,7 @@
 // What a fair puzzle needs to be a good one. Only claims use these, so the search can be steered in
 // any way that still meets them.
 import ./charts { Chart }
+import ./decoys
 import ./delivery { Leg }
 import ./levels { Level }
 import ./ships { Ship }
@@ -47,4 +48,14 @@ pub spec fn another_ship_calls(fleet: [Ship], leg: Leg) -> Bool {
   any id in 0..fleet.size {
     id != leg.ship and fleet[id].island_on(leg.dropped.day) == leg.dropped.island
   }
+}
+
+// The ship that the key calls the trap leaves no more than two days after the answer's first ship.
+// That a real choice can get the letter home is only tested.
+pub spec fn has_tempting_ship(chart: Chart, fleet: [Ship], first: Leg) -> Bool {
+  decoy = decoys.find(chart, fleet, first) else return false
+  decoy.ship != first.ship
+    and decoys.leaves_toward_home(chart, fleet, decoy)
+    and decoy.day <= first.collected.day + 2
+    and decoy.is_a_real_choice(chart, fleet, first)
 }

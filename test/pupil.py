@@ -271,7 +271,10 @@ def check_notes(sheet, key, journey):
 
     decoy, day, ending = re.search(r"(\w+) sets off toward home on day (\d+), (.*)", notes).groups()
     assert sheet.island(decoy, int(day)) == sheet.start
+    assert decoy != ship and int(day) <= boarded + 2, "the tempting ship leaves too late"
+    assert sheet.is_visibly_farther(sheet.start, sheet.next_island(decoy, int(day)))
     arrival = len(sheet.solve(beginning=[sheet.start] * int(day) + [decoy])[0]) - 1
+    assert arrival > len(journey) - 1
     if late := re.search(r"still isn't there on day (\d+)", ending):
         assert arrival > int(late[1])
     else:
