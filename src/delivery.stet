@@ -42,6 +42,20 @@ pub spec fn delivers(fleet: [Ship], posted: Call, legs: [Leg], island: IslandId,
     and last_drop(posted, legs).day <= day
 }
 
+// Each leg of a relay begins where the one before it ended, and after all the earlier ones.
+pub proof fn relays_run_in_order(fleet: [Ship], posted: Call, legs: [Leg]) {
+  require is_relay(fleet, posted, legs)
+
+  claim every i in 0..legs.size {
+    is_sailed(fleet, legs[i])
+      and legs[i].collected.island == last_drop(posted, legs[..i]).island
+      and posted.day < legs[i].collected.day
+      and every earlier in 0..i { legs[earlier].dropped.day < legs[i].collected.day }
+  }
+
+  if legs.size > 0 { relays_run_in_order(fleet, posted, legs[..legs.size - 1]) }
+}
+
 // Returns a route that gets the letter home as early as possible, if any does by the last day.
 pub fn quickest(fleet: [Ship], errand: Errand) -> Route? {
   require errand.posted.island != errand.home

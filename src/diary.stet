@@ -1,7 +1,7 @@
 // Follows the letter day by day, for the key.
-import ./delivery { Leg }
-import ./puzzles { Puzzle }
-import ./ships { IslandId, ShipId }
+import ./delivery { Leg, last_drop }
+import ./puzzles { Puzzle, posting }
+import ./ships { Call, IslandId, Ship, ShipId }
 
 pub type Event =
   | posted(IslandId)
@@ -11,10 +11,35 @@ pub type Event =
   | stays_aboard(ShipId, IslandId)
   | dropped(ShipId, IslandId)
 
+// The events tell of each day from an earlier drop to the end of this leg.
+spec fn follows(events: [Event], fleet: [Ship], drop: Call, leg: Leg) -> Bool {
+  ship = fleet.get(leg.ship) else return false
+  Leg { collected, dropped, .. } = leg
+  (every day in drop.day + 1..collected.day { events.get(day) == :waits(drop.island) })
+    and events.get(collected.day) == :collected(leg.ship, collected.island)
+    and (every day in collected.day + 1..dropped.day {
+      match ship.island_on(day) {
+        some(island) => events.get(day) == :stays_aboard(leg.ship, island)
+        none => events.get(day) == :at_sea(leg.ship)
+      }
+    })
+    and events.get(dropped.day) == :dropped(leg.ship, dropped.island)
+}
+
 // Returns what happens to the letter on each day, from day 0 until it's home.
 pub fn of(puzzle: Puzzle) -> List<Event> {
   claim result.size == puzzle.arrival_day() + 1
+  claim result[0] == :posted(puzzle.chart.start)
+  claim every i in 0..puzzle.answer.size {
+    follows(
+      result,
+      puzzle.fleet,
+      last_drop(posting(puzzle.chart), puzzle.answer[..i]),
+      puzzle.answer[i],
+    )
+  }
 
+  proof delivery.relays_run_in_order(puzzle.fleet, posting(puzzle.chart), puzzle.answer)
   List.filled_by(puzzle.arrival_day() + 1, day => event_on(puzzle, day))
 }
 

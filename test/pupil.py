@@ -55,8 +55,18 @@ def frames(element):
     return [(x, y, x + width, y + height) for x, y, width, height in boxes]
 
 
-def overlap(a, b):
-    return a[0] < b[2] and b[0] < a[2] and a[1] < b[3] and b[1] < a[3]
+def check_all_show(boxes):
+    """Each box is on the page, and none covers another by more than rounding to a tenth can."""
+    for i, (left, top, right, bottom) in enumerate(boxes):
+        assert 0 <= left < right <= 840 and 0 <= top < bottom <= 1188, "off the page"
+        for other in boxes[:i]:
+            across = min(right, other[2]) - max(left, other[0])
+            down = min(bottom, other[3]) - max(top, other[1])
+            assert min(across, down) < 0.15, "one part hides another"
+
+
+def outlines(page, role):
+    return [frames(group)[0] for group in groups(page, role)]
 
 
 class Sheet:
@@ -187,10 +197,7 @@ def check_timetables(sheet, page, last_day, filled):
 def check_sheet(sheet, page):
     boxes = frames(groups(page, "your-route")[0])
     assert len(set(boxes)) == 4 * 5 and len({box[0] for box in boxes}) == 5, "not five columns"
-    parts = [frames(table)[0] for table in groups(page, "timetable")] + boxes
-    assert all(overlap(a, b) == (a is b) for a in parts for b in parts), "one part hides another"
-    for left, top, right, bottom in parts:
-        assert 0 <= left < right <= 840 and 0 <= top < bottom <= 1188, "off the page"
+    check_all_show(outlines(page, "timetable") + boxes)
 
     assert all(HIGHLIGHT not in part.attrib.values() for part in page.iter()), "a giveaway"
     assert len(groups(page, "route")[0]) == 0, "a giveaway"
@@ -226,6 +233,7 @@ def check_answer(sheet, key):
     assert [texts(row)[-2:] for row in groups(key, "day")] == [
         [f"Day {day}", sheet.diary_line(journey, day)] for day in range(len(journey))
     ]
+    check_all_show(outlines(key, "day") + outlines(key, "timetable"))
 
     marked = [
         (int(text.text), texts(table)[1])
