@@ -1,5 +1,5 @@
 // These tests run the real main on a simulated machine.
-import server/scenarios { CommandResult, read_file, run_command }
+import server/scenarios { CommandResult, read_file, run_command, write_file }
 
 fn with_tool(scene: fn()) {
   scenarios.run(main, autostart: false, files: [("notes", "not a folder")], scene)
@@ -27,5 +27,32 @@ test "a folder that can't be made is reported" with scenarios {
   with_tool(() => {
     expect run_command("--level easy --seed 7 notes")
       == CommandResult { exit_code: 1, stderr: "letters: \"notes\": it isn't a folder\n" }
+  })
+}
+
+test "files of the same name are replaced, and others are left alone" with scenarios {
+  with_tool(() => {
+    expect run_command("--level easy --seed 7 fresh").exit_code == 0
+    for name in ["easy-7-sheet.svg", "easy-7-key.svg", "easy-8-key.svg"] {
+      write_file("used/{name}", "old")
+    }
+
+    expect run_command("--level easy --seed 7 used").exit_code == 0
+    for name in ["easy-7-sheet.svg", "easy-7-key.svg"] {
+      expect read_file("used/{name}") == read_file("fresh/{name}")
+    }
+
+    expect read_file("used/easy-8-key.svg") == "old"
+  })
+}
+
+test "a key that can't be saved is reported, and its name isn't printed" with scenarios {
+  with_tool(() => {
+    write_file("out/easy-7-key.svg/in-the-way", "")
+    expect run_command("--level easy --seed 7 out") == CommandResult {
+      exit_code: 1,
+      stdout: "easy-7-sheet.svg\n",
+      stderr: "letters: \"out/easy-7-key.svg\": it's a folder\n",
+    }
   })
 }
