@@ -54,6 +54,7 @@ fn rows_until(ship: Ship, last_day: Int) -> List<Row> {
     days: List.filled_by(voyages_until(ship, last_day), voyage => call.day + voyage * ship.cycle()),
   })
 
+  // A call is in the row of the same call on the first voyage, in the column for its own voyage.
   prove every day: Int {
     if day <= last_day and ship.island_on(day) is some(island) {
       any row in rows { row.island == island and row.days.has(day) }
@@ -62,8 +63,6 @@ fn rows_until(ship: Ship, last_day: Int) -> List<Row> {
     if ship.island_on(day) is some(island) {
       spec first = Call { day: (day - 1) % ship.voyage.size + 1, island }
       spec voyage = (day - 1) / ship.voyage.size
-      prove calls.has(first)
-      prove voyage < voyages_until(ship, last_day)
       if calls.find(first) is some(index) { prove rows[index].days[voyage] == day }
     }
   }
