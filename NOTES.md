@@ -7,7 +7,8 @@
 - **Where does "always taking the next ship" get off?** The spec doesn't say, so it may get off
   anywhere. Every answer therefore lets some ship go by, even one that begins by going the wrong way.
 - **What is "the wrong way"?** Here the first ship's next island, and the island where it leaves the
-  letter, are both visibly farther from home than the start, in a straight line on the chart.
+  letter, are both at least 15 mm farther from home than the start, in a straight line on the
+  sheet's chart.
 
 ## Rules that must always hold
 1. The key's delivery works: every ship is where its timetable says, and a letter is collected only
@@ -18,6 +19,7 @@
 5. Always taking the next ship never solves the puzzle.
 6. The sheet has all that a pupil needs to find the key's answer, and doesn't give it away.
 7. The key accounts for every day, including the waits in barrels.
+8. A level and a seed make the same puzzle in every version, so that a lost key can be reprinted.
 
 ## Other rules
 - The letter is posted on day 0, and the ships sail from day 1.

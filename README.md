@@ -32,16 +32,48 @@ that these hold for any puzzle that passes (src/puzzles.stet and src/delivery.st
   letter where it was left, on a later day.
 - No other delivery gets it home earlier, or on the same day.
 - Always taking the next ship is slower, wherever the letter gets off.
-- The answer lets the first ship leave, or else passes the test for going the wrong way. That test,
-  which measures distances on the chart, is only tested.
-- The diary has an entry for each day from the posting to the arrival. What they say is only tested.
+- The answer lets the first ship leave, or else goes the wrong way: its first ship's next island,
+  and the one where that ship leaves the letter, are both at least 15 mm farther from home than the
+  start is.
+
+The search also checks each fleet that it tries, and goes on until one has no faults. It's proved
+that any puzzle that it returns meets these standards (src/maker.stet and src/standards.stet):
+
+- It has the numbers of islands and ships, the ships in the answer and the last day that
+  src/levels.stet gives its level. The sheet has more answer columns than any answer needs.
+- Every ship has a different cycle, and every island has a ship.
+- The answer uses no ship twice, and boards some ship on its second or a later voyage.
+- In a medium or hard puzzle, another ship calls on the very day of a drop on the way.
+- A ship other than the answer's first leaves the start for an island at least 15 mm nearer to home,
+  no more than two days after the answer's first ship does.
+
+Two proofs are about what goes on the pages. Both stop before it's put into words and drawn.
+
+- A timetable's rows hold every call that its ship makes up to the day that it's given, and no call
+  that it doesn't make (src/timetables.stet).
+- The diary has the right event for each day from the posting to the arrival: which barrel the
+  letter waits in, which ship collects it, carries it or drops it off, and where (src/diary.stet).
+
+The code that draws the sheet isn't given the answer, and the limits in package.stet stop the build
+if it calls the solver.
 
 ## What's only tested
 
-- That the pages show that puzzle and that answer, and the key's note on the tempting ship.
-  test/pupil.py, which needs Python 3, reads 75 sheets, solves them in its own way, and compares
-  the keys with what it finds.
-- That the search finds a puzzle at all, and one of the level's size. It tries new charts until it
-  does, and it did for seeds 0 to 499 at each level.
+test/pupil.py, which needs Python 3, reads 75 sheets, solves them in its own way, and compares the
+keys with what it finds. It looks again for the rules and standards above, and only it shows:
+
+- That the pages show that puzzle and that answer, and that the levels match the table above.
+- That the sheet has the printed rules, five answer columns, and timetables that run to the level's
+  last day with the right voyages filled in. It has no other words, and no route is marked.
+- That no timetable, answer box or day of the diary covers another or runs off the page.
+- That the tempting ship can get the letter home, and that the key says truly how late.
+
+These are only tested too:
+
+- That a level and a seed always make the same puzzle. test/reprint.py compares 60 of them with what
+  the first version made. A change that fails it would spoil the sheets that are already printed.
+- That the search finds a puzzle at all. It tries new charts until it does, and it did for seeds 0
+  to 499 at each level. Both twists turn up.
+- The command line, saving the files, and the exit codes.
 
 The look of the pages was only checked by eye.
