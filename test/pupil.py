@@ -69,6 +69,10 @@ def outlines(page, role):
     return [frames(group)[0] for group in groups(page, role)]
 
 
+def numbers(text):
+    return [float(number) for number in re.findall(r"-?[\d.]+", text)]
+
+
 class Sheet:
     """What a pupil can read off a page's chart and timetables."""
 
@@ -147,10 +151,10 @@ class Sheet:
 
     def ends_of(self, path):
         """Returns the islands that a drawn curve joins."""
-        numbers = [float(number) for number in re.findall(r"-?[\d.]+", path.get("d"))]
+        curve = numbers(path.get("d"))
         return tuple(
             min(self.places, key=lambda island: math.dist(self.places[island], end))
-            for end in (numbers[:2], numbers[-2:])
+            for end in (curve[:2], curve[-2:])
         )
 
 
@@ -194,10 +198,34 @@ def check_timetables(sheet, page, last_day, filled):
         assert 1 <= first_days[0] and first_days[-1] <= sheet.cycles[ship]
 
 
+def first_letter(text):
+    """Returns roughly the box of a line's first letter, or its last if it's set to the right."""
+    x, y, size = (float(text.get(name)) for name in ["x", "y", "font-size"])
+    left = x - size / 2 if text.get("text-anchor") == "end" else x
+    return (left, y - 0.75 * size, left + size / 2, y + 0.25 * size)
+
+
+def check_layout(page, boxes):
+    """The chart, the timetables, the prose and these boxes all show. Returns the chart's scale."""
+    paper = [page.get(name) for name in ["width", "height", "viewBox"]]
+    assert paper == ["210mm", "297mm", "0 0 840 1188"], "not A4 in quarters of a millimetre"
+
+    [placed] = [group for group in page.findall(SVG + "g") if groups(group, "chart")]
+    x, y, scale = numbers(placed.get("transform"))
+    left, top, right, bottom = outlines(placed, "chart")[0]
+    chart = (x + scale * left, y + scale * top, x + scale * right, y + scale * bottom)
+
+    roles = ["question", "rules", "answer", "notes"]
+    parts = [page, *(group for role in roles for group in groups(page, role))]
+    lines = [first_letter(text) for part in parts for text in part.findall(SVG + "text")]
+    check_all_show([chart, *outlines(page, "timetable"), *lines, *boxes])
+    return scale
+
+
 def check_sheet(sheet, page):
     boxes = frames(groups(page, "your-route")[0])
     assert len(set(boxes)) == 4 * 5 and len({box[0] for box in boxes}) == 5, "not five columns"
-    check_all_show(outlines(page, "timetable") + boxes)
+    assert check_layout(page, boxes) == 1, "the wrong way isn't 15 mm on this chart"
 
     assert all(HIGHLIGHT not in part.attrib.values() for part in page.iter()), "a giveaway"
     assert len(groups(page, "route")[0]) == 0, "a giveaway"
@@ -233,7 +261,7 @@ def check_answer(sheet, key):
     assert [texts(row)[-2:] for row in groups(key, "day")] == [
         [f"Day {day}", sheet.diary_line(journey, day)] for day in range(len(journey))
     ]
-    check_all_show(outlines(key, "day") + outlines(key, "timetable"))
+    check_layout(key, outlines(key, "day"))
 
     marked = [
         (int(text.text), texts(table)[1])
