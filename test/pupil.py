@@ -230,7 +230,26 @@ def check_sheet(sheet, page):
     assert all(HIGHLIGHT not in part.attrib.values() for part in page.iter()), "a giveaway"
     assert len(groups(page, "route")[0]) == 0, "a giveaway"
 
-    drawn = [(texts(track)[0], *sheet.ends_of(track[0])) for track in groups(page, "track")]
+
+def check_tracks(sheet, page):
+    """The chart shows each crossing in its timetable's color, and points the way that it goes."""
+    colors = {texts(bar)[0]: bar.find(SVG + "path").get("fill") for bar in groups(page, "ship")}
+    assert len(set(colors.values())) == len(sheet.cycles), "two ships look alike"
+
+    drawn = []
+    for line, arrow, boat, initial in groups(page, "track"):
+        start, end = sheet.ends_of(line)
+        drawn.append((initial.text, start, end))
+        assert line.get("stroke") == arrow.get("fill") == boat.get("fill") == colors[initial.text]
+
+        (x1, y1), (x2, y2) = sheet.places[start], sheet.places[end]
+        course = math.atan2(y2 - y1, x2 - x1)
+        for marker in arrow, boat:
+            heading = math.radians(numbers(marker.get("transform"))[2])
+            assert math.cos(heading - course) > 0.8, "it points the wrong way"
+        tip = numbers(arrow.get("transform"))[:2]
+        assert math.dist(tip, sheet.places[end]) < 50, "the arrow isn't at the next island"
+
     listed = [
         (ship[0], stops[i - 1][0], stops[i][0])
         for ship, stops in sheet.stops.items()
@@ -334,6 +353,8 @@ if __name__ == "__main__":
             check_timetables(sheet, page, level.last_day, level.filled)
             check_timetables(sheet, key, level.last_day, math.inf)
             check_sheet(sheet, page)
+            check_tracks(sheet, page)
+            check_tracks(sheet, key)
             check_fleet(sheet, level)
             assert vars(Sheet(key)) == vars(sheet), "the key is for another puzzle"
             journey = check_answer(sheet, key)
