@@ -1,5 +1,7 @@
 // These tests run the real main on a simulated machine.
-import server/scenarios { CommandResult, read_file, run_command, write_file }
+import server/scenarios {
+  CommandResult, check_concurrent, main_host, read_file, run_command, write_file,
+}
 
 fn with_tool(scene: fn()) {
   scenarios.run(main, autostart: false, files: [("notes", "not a folder")], scene)
@@ -54,5 +56,21 @@ test "a key that can't be saved is reported, and its name isn't printed" with sc
       stdout: "easy-7-sheet.svg\n",
       stderr: "letters: \"out/easy-7-key.svg\": it's a folder\n",
     }
+  })
+}
+
+test "a full disk is reported, and leaves the old pages whole" with scenarios {
+  with_tool(() => {
+    for name in ["easy-7-sheet.svg", "easy-7-key.svg"] { write_file("out/{name}", "old") }
+    main_host().edit_disk(disk => { disk.free_bytes = 1000 })
+    result = run_command("--level easy --seed 7 out")
+    expect result.exit_code == 1 and result.stdout == "" and result.stderr != ""
+    expect read_file("out/easy-7-sheet.svg") == "old" and read_file("out/easy-7-key.svg") == "old"
+  })
+}
+
+test "two runs can save in one new folder at the same time" with scenarios {
+  with_tool(() => {
+    check_concurrent("--level easy --seed 7 out", "--level easy --seed {each(7, 8)} out")
   })
 }
