@@ -61,7 +61,7 @@ pub fn Event.ship(self) -> ShipId? {
   }
 }
 
-// Says what happens, and which other ships call without taking the letter.
+// Says what happens. For a wait, or a drop on the way, it names the other ships that call.
 pub fn Event.describe(self, puzzle: Puzzle, day: Int) -> Text {
   Puzzle { chart, fleet, .. } = puzzle
   match self {

@@ -18,6 +18,6 @@ pub table leg_range(level: Level) -> (Int, Int) {
   :hard   => (4, 4)
 }
 
-// A near miss is a ship that calls on the very day of a drop. It catches out a pupil who forgets
-// that it can't collect the letter.
+// A near miss is a ship that calls on the very day of a drop. A pupil may forget that it can't
+// collect the letter, though that slip doesn't always change the arrival day.
 pub fn Level.has_near_miss(self) -> Bool { self != :easy }
