@@ -65,15 +65,19 @@ keys with what it finds. It looks again for the rules and standards above, and o
 - That the pages show that puzzle and that answer, and that the levels match the table above.
 - That the sheet has the printed rules, five answer columns, and timetables that run to the level's
   last day with the right voyages filled in. It has no other words, and no route is marked.
-- That no timetable, answer box or day of the diary covers another or runs off the page.
+- That the page is A4 and the sheet's chart is at full size, which the proofs' 15 mm relies on.
+- That the chart's tracks, arrows and boats go the timetables' way, in their ships' colors.
+- That no chart, timetable, answer box or day of the diary covers another or runs off the page, and
+  that each line of prose begins on the page and clear of them.
 - That the tempting ship can get the letter home, and that the key says truly how late.
 
 These are only tested too:
 
 - That a level and a seed always make the same puzzle. test/reprint.py compares 60 of them with what
   the first version made. A change that fails it would spoil the sheets that are already printed.
-- That the search finds a puzzle at all. It tries new charts until it does, and it did for seeds 0
-  to 499 at each level. Both twists turn up.
-- The command line, saving the files, and the exit codes.
+- That the search finds a puzzle at all. It tries new charts until it does, and it did for over
+  10,000 seeds at each level. Both twists turn up.
+- The command line, a fresh seed for each run, saving the files, and the exit codes.
 
-The look of the pages was only checked by eye.
+No test checks that words fit their space. They did on 12,000 pages that were measured once in
+Chromium, with the Liberation fonts. The rest of the pages' look was only checked by eye.
