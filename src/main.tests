@@ -18,6 +18,29 @@ test "it saves the puzzle in a new folder, and prints what it saved" with scenar
   })
 }
 
+test "Letter pages are Letter's size, and A4 pages replace them" with scenarios {
+  with_tool(() => {
+    for (option, size) in [
+      ("--paper letter", `width="215.9mm" height="279.4mm"`),
+      ("--paper a4", `width="210mm" height="297mm"`),
+    ] {
+      expect run_command("--level medium --seed 599 {option} out")
+        == CommandResult { stdout: "medium-599-sheet.svg\nmedium-599-key.svg\n" }
+      for page in ["sheet", "key"] {
+        expect read_file("out/medium-599-{page}.svg") is some(picture) and picture.contains(size)
+      }
+    }
+  })
+}
+
+test "any other paper is refused by name, and nothing is saved" with scenarios {
+  with_tool(() => {
+    result = run_command("--seed 7 --paper {each("legal", "a3", "")} out")
+    expect result.exit_code == 2 and result.stdout == "" and result.stderr.contains("--paper")
+    expect read_file("out/medium-7-sheet.svg") is none and read_file("out/medium-7-key.svg") is none
+  })
+}
+
 test "a wrong command line is refused" with scenarios {
   with_tool(() => {
     result = run_command(each("", "out --seed -1", "out --seed x", "out --level fiendish"))
