@@ -23,9 +23,9 @@
   if they change at different islands or on different days.
 - "Always taking the next ship" may get off anywhere. So every answer lets some ship go by, even one
   that begins by going the wrong way.
-- "The wrong way" means that the first ship's next island, and the island where it leaves the letter,
-  are both at least 15 mm farther from home than the start, in a straight line on the sheet's chart.
-  That holds even where the ship heads mostly sideways.
+- "The wrong way" means that the first ship's next island, and the island where it leaves the
+  letter, are both at least 15 mm farther from home than the start, in a straight line on the
+  sheet's chart. That holds even where the ship heads mostly sideways.
 - Every ship has a different cycle, and every island has a ship.
 - The answer uses no ship twice, and needs some ship's second or later voyage.
 - There's always a tempting ship that leaves the start toward home, no more than two days after the
@@ -40,7 +40,7 @@
   way, but not those that call on a day when it's collected.
 - The seed chooses the twist. The sheet always has five answer columns, and timetables that run at
   least to the level's last day, so that neither hints at the answer.
-- Letter pages have the same words and file names as A4 ones, and the sheet's chart is the same size.
+- Letter pages have the same words and file names as A4 ones, and the same size of chart.
 - Every word is at least 6 mm from the paper's edge, fits its own box, and shows against what's
   behind it.
 - No two arrowheads overlap, on the sheet or the key.

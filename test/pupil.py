@@ -15,6 +15,7 @@ from xml.etree import ElementTree
 SVG = "{http://www.w3.org/2000/svg}"
 HIGHLIGHT = "#ffd93b"
 VISIBLE_GAP = 60 - 0.3  # 15 mm, less what rounding three places to a tenth can take off.
+PAPERS = {"a4": (210, 297), "letter": (215.9, 279.4)}  # In millimetres.
 ORDINALS = "1st 2nd 3rd 4th 5th 6th 7th".split()
 
 # The table in README.md.
@@ -24,6 +25,9 @@ LEVELS = {
     "medium": Level(8, 5, [3], 24, 2),
     "hard": Level(9, 6, [4], 28, 1),
 }
+
+# These have printed badly.
+HARD_CASES = [("medium", 599)]
 
 # These are the rules that Sheet.solve plays by, so if their meaning changes, it has to change too.
 RULES = [
@@ -55,10 +59,11 @@ def frames(element):
     return [(x, y, x + width, y + height) for x, y, width, height in boxes]
 
 
-def check_all_show(boxes):
+def check_all_show(page, boxes):
     """Each box is on the page, and none covers another by more than rounding to a tenth can."""
+    x, y, width, height = numbers(page.get("viewBox"))
     for i, (left, top, right, bottom) in enumerate(boxes):
-        assert 0 <= left < right <= 840 and 0 <= top < bottom <= 1188, "off the page"
+        assert x <= left < right <= x + width and y <= top < bottom <= y + height, "off the page"
         for other in boxes[:i]:
             across = min(right, other[2]) - max(left, other[0])
             down = min(bottom, other[3]) - max(top, other[1])
@@ -205,11 +210,14 @@ def first_letter(text):
     return (left, y - 0.75 * size, left + size / 2, y + 0.25 * size)
 
 
+def check_paper(page, paper):
+    width, height = PAPERS[paper]
+    assert [page.get("width"), page.get("height")] == [f"{width}mm", f"{height}mm"], "wrong paper"
+    assert numbers(page.get("viewBox"))[2:] == [4 * width, 4 * height], "not 4 units to the mm"
+
+
 def check_layout(page, boxes):
     """The chart, the timetables, the prose and these boxes all show. Returns the chart's scale."""
-    paper = [page.get(name) for name in ["width", "height", "viewBox"]]
-    assert paper == ["210mm", "297mm", "0 0 840 1188"], "not A4 in quarters of a millimetre"
-
     [placed] = [group for group in page.findall(SVG + "g") if groups(group, "chart")]
     x, y, scale = numbers(placed.get("transform"))
     left, top, right, bottom = outlines(placed, "chart")[0]
@@ -218,7 +226,7 @@ def check_layout(page, boxes):
     roles = ["question", "rules", "answer", "notes"]
     parts = [page, *(group for role in roles for group in groups(page, role))]
     lines = [first_letter(text) for part in parts for text in part.findall(SVG + "text")]
-    check_all_show([chart, *outlines(page, "timetable"), *lines, *boxes])
+    check_all_show(page, [chart, *outlines(page, "timetable"), *lines, *boxes])
     return scale
 
 
@@ -336,27 +344,44 @@ def check_notes(sheet, key, journey):
         assert f"gets there on day {arrival} at the earliest" in ending
 
 
-def make(level, seed):
-    """Runs the program, and returns the sheet's page and the key's."""
-    print(level, seed, flush=True)
-    command = [os.environ["PROGRAM"], "--level", level, "--seed", str(seed), "."]
-    names = subprocess.check_output(command, text=True).split()
-    return [ElementTree.parse(name).getroot() for name in names]
+def save(level, seed, paper):
+    """Runs the program, and returns the names of the sheet and the key. A4 is the default."""
+    print(level, seed, paper, flush=True)
+    options = ["--level", level, "--seed", str(seed)]
+    options += [] if paper == "a4" else ["--paper", paper]
+    names = subprocess.check_output([os.environ["PROGRAM"], *options, "."], text=True).split()
+    assert names == [f"{level}-{seed}-sheet.svg", f"{level}-{seed}-key.svg"]
+    return names
+
+
+def make(level, seed, paper):
+    """Returns the sheet's page and the key's."""
+    return [ElementTree.parse(name).getroot() for name in save(level, seed, paper)]
+
+
+def check_puzzle(name, seed, paper):
+    """Returns the puzzle, and the words on its pages."""
+    level = LEVELS[name]
+    page, key = make(name, seed, paper)
+    sheet = Sheet(page)
+    check_paper(page, paper)
+    check_paper(key, paper)
+    check_words(sheet, page, f"Puzzle {seed}, {name}")
+    check_timetables(sheet, page, level.last_day, level.filled)
+    check_timetables(sheet, key, level.last_day, math.inf)
+    check_sheet(sheet, page)
+    check_tracks(sheet, page)
+    check_tracks(sheet, key)
+    check_fleet(sheet, level)
+    assert vars(Sheet(key)) == vars(sheet), "the key is for another puzzle"
+    journey = check_answer(sheet, key)
+    check_standards(sheet, journey, level)
+    check_notes(sheet, key, journey)
+    return vars(sheet), texts(page), texts(key)
 
 
 if __name__ == "__main__":
-    for name, level in LEVELS.items():
-        for seed in range(int(sys.argv[1]) if sys.argv[1:] else 25):
-            page, key = make(name, seed)
-            sheet = Sheet(page)
-            check_words(sheet, page, f"Puzzle {seed}, {name}")
-            check_timetables(sheet, page, level.last_day, level.filled)
-            check_timetables(sheet, key, level.last_day, math.inf)
-            check_sheet(sheet, page)
-            check_tracks(sheet, page)
-            check_tracks(sheet, key)
-            check_fleet(sheet, level)
-            assert vars(Sheet(key)) == vars(sheet), "the key is for another puzzle"
-            journey = check_answer(sheet, key)
-            check_standards(sheet, journey, level)
-            check_notes(sheet, key, journey)
+    seeds = range(int(sys.argv[1]) if sys.argv[1:] else 25)
+    for name, seed in HARD_CASES + [(name, seed) for name in LEVELS for seed in seeds]:
+        on_a4, on_letter = (check_puzzle(name, seed, paper) for paper in PAPERS)
+        assert on_a4 == on_letter, "the paper changes the puzzle or its words"

@@ -1,5 +1,5 @@
 #!/usr/bin/env python3
-"""Checks that a level and a seed still make the puzzle that the first version made.
+"""Checks that a level and a seed still make the first version's puzzle, on either paper.
 
 A teacher who has lost a key reprints it from the foot of the sheet. So if this fails, the change
 has spoiled sheets that are already printed: mend the code, and leave reprints.txt as it is.
@@ -12,7 +12,7 @@ import json
 import re
 from pathlib import Path
 
-from pupil import Sheet, make, prose, texts
+from pupil import PAPERS, Sheet, make, prose, texts
 
 
 def digest(page):
@@ -21,8 +21,8 @@ def digest(page):
     return hashlib.sha256(json.dumps(facts, sort_keys=True).encode()).hexdigest()[:12]
 
 
-def record(level, seed):
-    page, key = make(level, seed)
+def record(level, seed, paper):
+    page, key = make(level, seed, paper)
     assert texts(page)[-1] == texts(key)[-1] == f"Puzzle {seed}, {level}", "a wrong foot"
     assert digest(page) == digest(key), "the key is for another puzzle"
     day, ships = re.search(r"on day (\d+)\. It goes by (.*?)\.", prose(key, "answer")).groups()
@@ -33,5 +33,6 @@ if __name__ == "__main__":
     lines = Path(__file__).with_name("reprints.txt").read_text().splitlines()
     assert len(lines) >= 60
     for line in lines:
-        today = record(*line.split()[:2])
-        assert today == line, f"this was\n{line}\nand is now\n{today}"
+        for paper in PAPERS:
+            today = record(*line.split()[:2], paper)
+            assert today == line, f"this was\n{line}\nand is now\n{today}"
