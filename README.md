@@ -4,18 +4,19 @@ Makes timetable puzzles for a class. A letter lies in a mail barrel on an island
 repeat their voyages on different cycles can carry it from barrel to barrel. How soon can it get
 home? The quickest delivery always begins by going the wrong way, or by letting the first ship leave.
 
-Each puzzle is two A4 pages in SVG, to print from a browser. The **sheet** has the chart, the
-timetables and room for the answer. The **key** follows the letter day by day, marks its route on
-the chart and the timetables, and says how late the tempting ship would be.
+Each puzzle is two pages in SVG, to print from a browser on A4 or US Letter. The **sheet** has the
+chart, the timetables and room for the answer. The **key** follows the letter day by day, marks its
+route on the chart and the timetables, and says how late the tempting ship would be.
 
 ## Running it
 
     stet build
     tmp/main puzzles                          # a new medium puzzle, saved in the folder puzzles
     tmp/main --level hard --seed 12 puzzles   # hard-12-sheet.svg and hard-12-key.svg
+    tmp/main --paper letter puzzles           # for US Letter, where the default is a4
 
 It prints the names of the two files. The level and the seed are also at the foot of each page, and
-always make the same puzzle. That usually takes less than a second.
+always make the same puzzle, on either paper. That usually takes less than a second.
 
 | Level | Islands | Ships | Ships in the answer | Home by day | Voyages filled in on the sheet |
 |-|-|-|-|-|-|

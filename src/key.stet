@@ -6,14 +6,21 @@ import ./diary { Event }
 import ./geometry { Point }
 import ./liveries
 import ./puzzles { Puzzle }
-import ./svg { Box, Font, content_width, margin }
+import ./svg { Box, Font, Paper, content_width, margin }
 import ./timetables
 
 const title = "Letters by Passing Ships: Key"
 
-pub fn draw(puzzle: Puzzle, edition: Str) -> Text {
+pub fn draw(puzzle: Puzzle, edition: Str, paper: Paper) -> Text {
   Puzzle { chart, fleet, last_day, .. } = puzzle
-  svg.page(title, edition, [
+  (diary_height, timetables_height) = match paper {
+    :a4 => (292.0, 362.0)
+    :letter => (256.0, 330.0)
+  }
+
+  diary_area = Box { x: margin, y: 452.0, width: content_width, height: diary_height }
+  timetables_y = diary_area.y + diary_area.height + 38.0
+  svg.page(paper, title, edition, [
     svg.text(margin, 62.0, title, Font { size: 30.0, is_bold: true, is_serif: true }),
     answer(puzzle),
     svg.placed(
@@ -23,13 +30,13 @@ pub fn draw(puzzle: Puzzle, edition: Str) -> Text {
     ),
     notes(puzzle, Point { x: 602.0, y: 142.0 }),
     svg.heading(442.0, "The letter, day by day"),
-    day_by_day(puzzle, Box { x: margin, y: 452.0, width: content_width, height: 292.0 }),
-    svg.heading(772.0, "The timetables, with each collection and drop marked"),
+    day_by_day(puzzle, diary_area),
+    svg.heading(timetables_y - 10.0, "The timetables, with each collection and drop marked"),
     timetables.draw(chart, fleet, last_day, :answer(puzzle.answer), Box {
       x: margin,
-      y: 782.0,
+      y: timetables_y,
       width: content_width,
-      height: 362.0,
+      height: timetables_height,
     }),
   ])
 }

@@ -13,8 +13,8 @@ test "it saves the puzzle in a new folder, and prints what it saved" with scenar
       == CommandResult { stdout: "easy-7-sheet.svg\neasy-7-key.svg\n" }
     puzzle = maker.make(:easy, 7)
     expect read_file("class/monday/easy-7-sheet.svg")
-      == sheet.draw(puzzle.chart, puzzle.fleet, :easy, "Puzzle 7, easy")
-    expect read_file("class/monday/easy-7-key.svg") == key.draw(puzzle, "Puzzle 7, easy")
+      == sheet.draw(puzzle.chart, puzzle.fleet, :easy, "Puzzle 7, easy", :a4)
+    expect read_file("class/monday/easy-7-key.svg") == key.draw(puzzle, "Puzzle 7, easy", :a4)
   })
 }
 
@@ -35,7 +35,7 @@ test "Letter pages are Letter's size, and A4 pages replace them" with scenarios 
 
 test "any other paper is refused by name, and nothing is saved" with scenarios {
   with_tool(() => {
-    result = run_command("--seed 7 --paper {each("legal", "a3", "")} out")
+    result = run_command("--seed 7 {each("--paper legal out", "out --paper a3", "out --paper")}")
     expect result.exit_code == 2 and result.stdout == "" and result.stderr.contains("--paper")
     expect read_file("out/medium-7-sheet.svg") is none and read_file("out/medium-7-key.svg") is none
   })

@@ -6,7 +6,7 @@ import ./geometry { Point }
 import ./levels { Level }
 import ./puzzles
 import ./ships { Ship }
-import ./svg { Box, Font, content_width, margin }
+import ./svg { Box, Font, Paper, content_width, margin }
 import ./timetables { Filling }
 
 const title = "Letters by Passing Ships"
@@ -28,9 +28,16 @@ table filling(level: Level) -> Filling {
   :hard   => :first_voyages(1)
 }
 
-pub fn draw(chart: Chart, fleet: [Ship], level: Level, edition: Str) -> Text {
-  area = Box { x: margin, y: 616.0, width: content_width, height: 384.0 }
-  svg.page(title, edition, [
+pub fn draw(chart: Chart, fleet: [Ship], level: Level, edition: Str, paper: Paper) -> Text {
+  // Letter is shorter and the chart can't shrink, so the rows below it do.
+  (timetables_height, answer_height) = match paper {
+    :a4 => (384.0, 25.0)
+    :letter => (336.0, 21.0)
+  }
+
+  area = Box { x: margin, y: 616.0, width: content_width, height: timetables_height }
+  route_y = area.y + area.height + 28.0
+  svg.page(paper, title, edition, [
     svg.text(margin, 62.0, title, Font { size: 30.0, is_bold: true, is_serif: true }),
     blank("Name", 560.0, 62.0, 44.0, 196.0),
     question(chart),
@@ -43,9 +50,9 @@ pub fn draw(chart: Chart, fleet: [Ship], level: Level, edition: Str) -> Text {
       ),
     ),
     timetables.draw(chart, fleet, level.last_day, filling(level), area),
-    svg.heading(1028.0, "Your route"),
-    blank("The letter gets home on day", 556.0, 1028.0, 182.0, 62.0),
-    answer_boxes(1040.0),
+    svg.heading(route_y, "Your route"),
+    blank("The letter gets home on day", 556.0, route_y, 182.0, 62.0),
+    answer_boxes(route_y + 12.0, answer_height),
   ])
 }
 
@@ -64,14 +71,16 @@ fn blank(label: Str, x: F64, y: F64, indent: F64, length: F64) -> Html {
   "{svg.text(x, y, label, Font { is_bold: true })}{svg.line(from, Point { ..from, x: from.x + length }, svg.ink)}"
 }
 
-fn answer_boxes(top: F64) -> Html {
+fn answer_boxes(top: F64, height: F64) -> Html {
   label_width = 110.0
   width = (content_width - label_width) / F64(answer_columns)
-  height = 25.0
   var parts = List<Html>()
   for row, label in ["Ship", "Collects on day", "Drops it off at", "on day"] {
     y = top + F64(row) * height
-    parts.push(svg.text(margin + label_width - 8.0, y + 17.0, label, Font { anchor: :end }))
+    parts.push(svg.text(margin + label_width - 8.0, y + height / 2.0 + 4.5, label, Font {
+      anchor: :end,
+    }))
+
     for column in 0..answer_columns {
       x = margin + label_width + F64(column) * width
       parts.push(svg.rect(Box { x, y, width, height }, "white", svg.rule_color))

@@ -1,6 +1,13 @@
-// An A4 page, and the few shapes that are drawn on it.
+// A page, and the few shapes that are drawn on it.
 import markup
 import ./geometry { Point }
+
+pub table Paper | width_mm: F64 | height_mm: F64 {
+  a4            | 210.0         | 297.0
+  letter        | 215.9         | 279.4
+}
+
+const units_per_mm = 4.0
 
 pub const margin = 40.0
 pub const content_width = 760.0
@@ -22,18 +29,29 @@ pub data Font {
 
 pub data Box { x: F64, y: F64, width: F64, height: F64 }
 
-// Returns a whole SVG file, with the page's edition at its foot.
-pub fn page(title: Str, edition: Str, body: [Html]) -> Text {
-  footer = text(margin + content_width, 1160.0, edition, Font {
+// Without this, a browser adds margins of its own, and shrinks the page to fit them.
+table print_style(paper: Paper) -> Html {
+  :a4     => "<style>@page \{ size: A4; margin: 0 }</style>"
+  :letter => "<style>@page \{ size: letter; margin: 0 }</style>"
+}
+
+// Returns a whole SVG file, with the page's edition at its foot. The body has the same width on
+// either paper, and is centered.
+pub fn page(paper: Paper, title: Str, edition: Str, body: [Html]) -> Text {
+  width = paper.width_mm * units_per_mm
+  height = paper.height_mm * units_per_mm
+  left = margin - (width - content_width) / 2.0
+  footer = text(margin + content_width, height - 28.0, edition, Font {
     size: 10.0,
     color: faint_ink,
     anchor: :end,
   })
 
   document: Html = """
-    <svg xmlns="http://www.w3.org/2000/svg" width="210mm" height="297mm" viewBox="0 0 840 1188" font-family="Arial, Helvetica, sans-serif">
+    <svg xmlns="http://www.w3.org/2000/svg" width="{number(paper.width_mm)}mm" height="{number(paper.height_mm)}mm" viewBox="{number(left)} 0 {number(width)} {number(height)}" font-family="Arial, Helvetica, sans-serif">
     <title>{title}</title>
-    <rect width="840" height="1188" fill="white"/>
+    {print_style(paper)}
+    <rect x="{number(left)}" width="{number(width)}" height="{number(height)}" fill="white"/>
     {body}{footer}</svg>
 
     """
