@@ -4,6 +4,8 @@
 This shares no code or method with the program: it reads the SVG files with a real XML parser, and
 moves the letter forward a day at a time. An argument sets how many seeds to try at each level.
 """
+import cmath
+import itertools
 import math
 import os
 import re
@@ -27,7 +29,7 @@ LEVELS = {
 }
 
 # These have printed badly.
-HARD_CASES = [("medium", 599)]
+HARD_CASES = [("medium", 599), ("hard", 187)]
 
 # These are the rules that Sheet.solve plays by, so if their meaning changes, it has to change too.
 RULES = [
@@ -266,6 +268,29 @@ def check_tracks(sheet, page):
     assert sorted(drawn) == sorted(listed), "the chart and the timetables disagree"
 
 
+def arrowhead(arrow):
+    """Returns the corners of the arrowhead, where they are on the chart."""
+    x, y, degrees = numbers(arrow.get("transform"))
+    outline = numbers(arrow.get("d"))
+    turn = cmath.rect(1, math.radians(degrees))
+    return [complex(x, y) + turn * complex(*corner) for corner in zip(outline[::2], outline[1::2])]
+
+
+def are_apart(shape, other):
+    """A straight line can be drawn between them. If any can, one is parallel to two corners."""
+    directions = (a - b for a, b in itertools.permutations(shape + other, 2) if a != b)
+    return any(
+        max((a / along).imag for a in shape) < min((b / along).imag for b in other)
+        for along in directions
+    )
+
+
+def check_arrowheads(page):
+    heads = [arrowhead(arrow) for _, arrow, *_ in groups(page, "track")]
+    for head, other in itertools.combinations(heads, 2):
+        assert are_apart(head, other), f"two arrowheads overlap at {head[0]}"
+
+
 def check_fleet(sheet, level):
     assert (len(sheet.places), len(sheet.cycles)) == (level.islands, level.ships)
     assert len(set(sheet.cycles.values())) == len(sheet.cycles), "two ships share a cycle"
@@ -372,6 +397,8 @@ def check_puzzle(name, seed, paper):
     check_sheet(sheet, page)
     check_tracks(sheet, page)
     check_tracks(sheet, key)
+    check_arrowheads(page)
+    check_arrowheads(key)
     check_fleet(sheet, level)
     assert vars(Sheet(key)) == vars(sheet), "the key is for another puzzle"
     journey = check_answer(sheet, key)
