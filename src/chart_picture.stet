@@ -5,6 +5,7 @@ import random { Rng }
 import ./charts { Chart, Island }
 import ./delivery { Leg }
 import ./geometry { Point }
+import ./landings { island_radii }
 import ./liveries
 import ./ships { IslandId, Ship }
 import ./svg { Box, Font }
@@ -16,13 +17,11 @@ const wave_color = "#a5c8d6"
 const sand = "#f7ecc9"
 const coast_color = "#8d7a4a"
 
-// An island is roughly an ellipse with these radii.
-const island_radii = Point { x: 42.0, y: 32.0 }
-
 // The tracks that these legs follow are highlighted.
 pub fn draw(chart: Chart, fleet: [Ship], legs: [Leg]) -> Html {
   all_tracks = tracks.lay(chart, fleet)
-  followed = all_tracks.filter(each => legs.any(leg => each.is_followed(fleet, leg)))
+  curves = landings.offshore(chart, all_tracks)
+  followed = curves.filter(each => legs.any(leg => each.is_followed(fleet, leg)))
   frame = Box { x: 0.0, y: 0.0, width: charts.width, height: charts.height }
   svg.group("chart", [
     svg.rect(frame, sea, svg.ink),
@@ -34,39 +33,25 @@ pub fn draw(chart: Chart, fleet: [Ship], legs: [Leg]) -> Html {
     ornaments(chart, all_tracks),
     svg.group("islands", List.filled_by(chart.islands.size, id => island(chart, id))),
     svg.group("route", followed.map(each => highlight(each))),
-    svg.group("tracks", all_tracks.map(each => track(each, fleet[each.ship]))),
+    svg.group("tracks", curves.map(each => track(each, fleet[each.ship]))),
   ])
 }
 
-fn track(whole: Track, ship: Ship) -> Html {
-  livery = liveries.of(whole.ship)
-  curve = offshore(whole)
+fn track(curve: Track, ship: Ship) -> Html {
+  livery = liveries.of(curve.ship)
   svg.group("track", [
     "<path d='{path_of(curve.part(0.0, 0.96))}' fill='none' stroke='{livery.color}' stroke-width='2' stroke-dasharray='{livery.dashes}'/>",
     "<path d='M0,0 L-10,-5 L-8,0 L-10,5 Z' transform='translate({svg.pair(curve.to)}) rotate({svg.number(curve.heading_at(1.0))})' fill='{livery.color}'/>",
-    liveries.boat(whole.ship, ship, curve.point_at(0.42), curve.heading_at(0.42)),
+    liveries.boat(curve.ship, ship, curve.point_at(0.42), curve.heading_at(0.42)),
   ])
 }
 
-fn highlight(whole: Track) -> Html {
-  "<path d='{path_of(offshore(whole))}' fill='none' stroke='{svg.highlight}' stroke-width='16' stroke-linecap='round'/>\n"
+fn highlight(curve: Track) -> Html {
+  "<path d='{path_of(curve)}' fill='none' stroke='{svg.highlight}' stroke-width='16' stroke-linecap='round'/>\n"
 }
 
 fn path_of(curve: Track) -> Text {
   "M{svg.pair(curve.from)} Q{svg.pair(curve.control)} {svg.pair(curve.to)}"
-}
-
-// Returns the part of the track that's clear of the islands at its ends.
-fn offshore(whole: Track) -> Track {
-  var first = 0.0, last = 1.0
-  while is_ashore(whole.point_at(first), whole.from) { first += 0.005 }
-  while is_ashore(whole.point_at(last), whole.to) { last -= 0.005 }
-  whole.part(first, last)
-}
-
-fn is_ashore(point: Point, middle: Point) -> Bool {
-  step = point.minus(middle)
-  (step.x / island_radii.x).powi(2) + (step.y / island_radii.y).powi(2) < 1.15
 }
 
 fn island(chart: Chart, id: IslandId) -> Html {
@@ -97,8 +82,7 @@ fn coastline(of: Island) -> Text {
   var rng = random.new(of.name.bytes.sum(byte => Int(byte)))
   count = 15
   corners = List.filled_by(count, i => {
-    angle = tau * F64(i) / F64(count)
-    step = Point { x: island_radii.x * angle.cos(), y: island_radii.y * angle.sin() }
+    step = landings.on_coast(tau * F64(i) / F64(count))
     of.at.plus(step.times(0.86 + 0.3 * rng.float()))
   })
 
