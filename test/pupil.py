@@ -18,6 +18,7 @@ SVG = "{http://www.w3.org/2000/svg}"
 HIGHLIGHT = "#ffd93b"
 VISIBLE_GAP = 60 - 0.3  # 15 mm, less what rounding three places to a tenth can take off.
 PAPERS = {"a4": (210, 297), "letter": (215.9, 279.4)}  # In millimetres.
+POINT = 4 * 25.4 / 72
 ORDINALS = "1st 2nd 3rd 4th 5th 6th 7th".split()
 
 # The table in README.md.
@@ -29,7 +30,7 @@ LEVELS = {
 }
 
 # These have printed badly.
-HARD_CASES = [("medium", 599), ("hard", 187)]
+HARD_CASES = [("medium", 599), ("hard", 187), ("hard", 1290), ("medium", 205)]
 
 # These are the rules that Sheet.solve plays by, so if their meaning changes, it has to change too.
 RULES = [
@@ -298,6 +299,15 @@ def check_fleet(sheet, level):
     assert served == set(sheet.places), "an island has no ship"
 
 
+def diary_entry(row):
+    """Returns the row's day and its words, which may take several lines of 7 points or more."""
+    words = row.findall(SVG + "text")
+    day, *lines = words[1:] if len(words[0].text) == 1 else words  # A boat's initial comes first.
+    for line in lines:
+        assert float(line.get("font-size")) >= 7 * POINT, f"tiny type: {line.text}"
+    return day.text, " ".join(line.text for line in lines)
+
+
 def check_answer(sheet, key):
     """Returns the one quickest journey."""
     journeys = sheet.solve()
@@ -310,8 +320,8 @@ def check_answer(sheet, key):
     assert prose(key, "answer").startswith(
         f"The letter gets home to {sheet.home} on day {len(journey) - 1}. It goes by {ships}."
     )
-    assert [texts(row)[-2:] for row in groups(key, "day")] == [
-        [f"Day {day}", sheet.diary_line(journey, day)] for day in range(len(journey))
+    assert [diary_entry(row) for row in groups(key, "day")] == [
+        (f"Day {day}", sheet.diary_line(journey, day)) for day in range(len(journey))
     ]
     check_layout(key, outlines(key, "day"))
 
