@@ -108,6 +108,16 @@ fn wrap(words: Str, columns: Int) -> List<Text> {
   lines
 }
 
+// A day's words, as they're set in its row.
+type Entry { words: Text, size: F64 }
+  // It's at least 7 points. A size is in quarters of a millimetre, and a point is 1/72 of an inch.
+  claim @size >= 7.0 / 72.0 * 25.4 * 4.0
+
+// A line that names several ships is set smaller, to fit. A letter is about half as wide as tall.
+fn Entry.new(words: Str, room: F64) -> Entry {
+  Entry { words, size: min(12.5, room / (0.47 * F64(words.size))) }
+}
+
 // Lists the days in two columns. A day aboard has its ship's color, and a day's wait has a barrel.
 fn day_by_day(puzzle: Puzzle, area: Box) -> Html {
   events = diary.of(puzzle)
@@ -132,9 +142,7 @@ fn diary_row(puzzle: Puzzle, day: Int, event: Event, box: Box) -> Html {
     none => ("white", chart_picture.barrel(icon_at))
   }
 
-  // A line that names several ships is set smaller, to fit. A letter is about half as wide as tall.
-  words = event.describe(puzzle, day)
-  size = min(12.5, (box.width - 86.0) / (0.47 * F64(words.size)))
+  Entry { words, size } = Entry(event.describe(puzzle, day), box.width - 86.0)
   svg.group("day", [
     svg.rect(box, fill, svg.rule_color),
     icon,
