@@ -11,13 +11,15 @@ import ./timetables
 
 const title = "Letters by Passing Ships: Key"
 
+// The heights of the diary and of the timetables.
+table heights_on(paper: Paper) -> (F64, F64) {
+  :a4     => (292.0, 362.0)
+  :letter => (256.0, 330.0)
+}
+
 pub fn draw(puzzle: Puzzle, edition: Str, paper: Paper) -> Text {
   Puzzle { chart, fleet, last_day, .. } = puzzle
-  (diary_height, timetables_height) = match paper {
-    :a4 => (292.0, 362.0)
-    :letter => (256.0, 330.0)
-  }
-
+  (diary_height, timetables_height) = heights_on(paper)
   diary_area = Box { x: margin, y: 452.0, width: content_width, height: diary_height }
   timetables_y = diary_area.y + diary_area.height + 38.0
   svg.page(paper, title, edition, [
@@ -108,45 +110,77 @@ fn wrap(words: Str, columns: Int) -> List<Text> {
   lines
 }
 
+const row_width = (content_width - 12.0) / 2.0
+const smallest_type = 10.0
+const line_pitch = 11.5
+
 // A day's words, as they're set in its row.
-type Entry { words: Text, size: F64 }
+type Entry { lines: List<Text>, size: F64 }
   // It's at least 7 points. A size is in quarters of a millimetre, and a point is 1/72 of an inch.
   claim @size >= 7.0 / 72.0 * 25.4 * 4.0
 
-// A line that names several ships is set smaller, to fit. A letter is about half as wide as tall.
-fn Entry.new(words: Str, room: F64) -> Entry {
-  Entry { words, size: min(12.5, room / (0.47 * F64(words.size))) }
+// A long entry is set smaller to fit one line, or else takes several. A letter is about half as
+// wide as tall, but a little wider in a list of ships.
+fn Entry.new(words: Str) -> Entry {
+  size = min(12.5, (row_width - 86.0) / (0.47 * F64(words.size)))
+  if size >= smallest_type { return Entry { lines: [words], size } }
+  Entry { lines: wrap(words, 54), size: smallest_type }
 }
+
+fn Entry.height(self) -> F64 { max(15.0, line_pitch * F64(@lines.size)) }
 
 // Lists the days in two columns. A day aboard has its ship's color, and a day's wait has a barrel.
 fn day_by_day(puzzle: Puzzle, area: Box) -> Html {
   events = diary.of(puzzle)
-  rows = events.size.ceil_div(2)
-  width = (area.width - 12.0) / 2.0
-  height = area.height / F64(rows)
-  svg.group("diary", List.filled_by(events.size, day => {
-    x = if day < rows { area.x } else { area.x + area.width - width }
-    diary_row(puzzle, day, events[day], Box {
-      x,
-      y: area.y + F64(day % rows) * height,
-      width,
-      height,
-    })
-  }))
+  entries = List.filled_by(events.size, day => Entry(events[day].describe(puzzle, day)))
+  boxes = row_boxes(entries, area)
+  svg.group(
+    "diary",
+    List.filled_by(
+      events.size,
+      day => diary_row(puzzle, day, events[day], entries[day], boxes[day]),
+    ),
+  )
 }
 
-fn diary_row(puzzle: Puzzle, day: Int, event: Event, box: Box) -> Html {
+// Each row has the height that its entry needs, and an equal share of what the fuller column
+// spares.
+fn row_boxes(entries: [Entry], area: Box) -> List<Box> {
+  rows = entries.size.ceil_div(2)
+  (left, right) = (entries[..rows], entries[rows..])
+  needed = max(left.sum(entry => entry.height()), right.sum(entry => entry.height()))
+  spare = (area.height - needed) / F64(rows)
+  var boxes = List<Box>()
+  for (x, column) in [(area.x, left), (area.x + area.width - row_width, right)] {
+    var y = area.y
+    for entry in column {
+      height = entry.height() + spare
+      boxes.push(Box { x, y, width: row_width, height })
+      y += height
+    }
+  }
+
+  boxes
+}
+
+fn diary_row(puzzle: Puzzle, day: Int, event: Event, entry: Entry, box: Box) -> Html {
   icon_at = Point { x: box.x + 62.0, y: box.y + box.height / 2.0 }
   (fill, icon) = match event.ship() {
     some(id) => (liveries.of(id).tint, liveries.boat(id, puzzle.fleet[id], icon_at))
     none => ("white", chart_picture.barrel(icon_at))
   }
 
-  Entry { words, size } = Entry(event.describe(puzzle, day), box.width - 86.0)
-  svg.group("day", [
+  var parts: List<Html> = [
     svg.rect(box, fill, svg.rule_color),
     icon,
     svg.text(box.x + 6.0, icon_at.y + 4.5, "Day {day}", Font { size: 12.0, is_bold: true }),
-    svg.text(box.x + 83.0, icon_at.y + 4.5, words, Font { size }),
-  ])
+  ]
+
+  Entry { lines, size } = entry
+  first_y = icon_at.y + 0.36 * size - line_pitch * F64(lines.size - 1) / 2.0
+  for i, line in lines {
+    parts.push(svg.text(box.x + 83.0, first_y + line_pitch * F64(i), line, Font { size }))
+  }
+
+  svg.group("day", parts)
 }
