@@ -49,6 +49,12 @@ class Tab:
         while awaited:
             awaited.discard(self.receive().get("method", "reply"))
 
+    def evaluate(self, script):
+        settings = {"awaitPromise": True, "returnByValue": True}
+        reply = self.call("Runtime.evaluate", expression=script, **settings)
+        assert "exceptionDetails" not in reply, reply
+        return reply["result"]["value"]
+
 
 @contextlib.contextmanager
 def new_tab():

@@ -1,5 +1,5 @@
 #!/usr/bin/env python3
-"""Prints pages from Chromium on both papers, as a teacher would.
+"""Prints pages from Chromium on both papers, as a teacher would, and measures every word.
 
 An argument sets how many seeds to try at each level, besides the hard cases.
 """
@@ -11,6 +11,9 @@ from pathlib import Path
 
 import chromium
 from pupil import HARD_CASES, LEVELS, PAPERS, save
+
+MEASURE_WORDS = Path(__file__).with_name("words.js").read_text()
+EDGE = 6  # In millimetres, like every box here.
 
 
 def print_to_pdf(tab, paper, **settings):
@@ -29,6 +32,30 @@ def check_printing(tab, paper):
     assert drawn[0] and drawn[0] == drawn[1], "not printed at full size"
 
 
+def overlap(box, other):
+    return all(box[i] < other[i + 2] and other[i] < box[i + 2] for i in (0, 1))
+
+
+def is_inside(box, frame):
+    return all(frame[i] <= box[i] and box[i + 2] <= frame[i + 2] for i in (0, 1))
+
+
+def check_words(paper, lines, frames):
+    width, height = PAPERS[paper]
+    assert lines
+    for i, line in enumerate(lines):
+        words, box = line["words"], line["box"]
+        assert is_inside(box, [EDGE, EDGE, width - EDGE, height - EDGE]), f"at the edge: {words}"
+        assert line["fits"], f"outside its own box: {words}"
+        for frame in frames:
+            assert is_inside(box, frame) or not overlap(box, frame), f"across a border: {words}"
+        for other in lines[:i]:
+            assert not overlap(box, other["box"]), f"{words} runs into {other['words']}"
+
+        # The smallest type elsewhere is the N of the compass, on the key's chart.
+        assert line["points"] >= (7 if line["in_diary"] else 5), f"tiny type: {words}"
+
+
 if __name__ == "__main__":
     if not chromium.COMMAND:
         Path(os.environ["SKIP_FILE"]).write_text("it needs Chromium")
@@ -40,4 +67,5 @@ if __name__ == "__main__":
             for paper in PAPERS:
                 for name in save(level, seed, paper):
                     tab.open(name)
+                    check_words(paper, **tab.evaluate(MEASURE_WORDS))
                     check_printing(tab, paper)

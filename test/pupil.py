@@ -29,8 +29,14 @@ LEVELS = {
     "hard": Level(9, 6, [4], 28, 1),
 }
 
-# These have printed badly.
-HARD_CASES = [("medium", 599), ("hard", 187), ("hard", 1290), ("medium", 205)]
+HARD_CASES = [
+    ("medium", 599),  # These two have tracks that head for the same spot on a coast.
+    ("hard", 187),
+    ("hard", 1290),  # These two have diary entries that are too long for one line.
+    ("medium", 205),
+    ("hard", 367),  # So does this, in a diary of the most days.
+    ("hard", 79),  # The longest island's name is in the prose.
+]
 
 # These are the rules that Sheet.solve plays by, so if their meaning changes, it has to change too.
 RULES = [
