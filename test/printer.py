@@ -47,6 +47,7 @@ def check_words(paper, lines, frames):
         words, box = line["words"], line["box"]
         assert is_inside(box, [EDGE, EDGE, width - EDGE, height - EDGE]), f"at the edge: {words}"
         assert line["fits"], f"outside its own box: {words}"
+        assert line["contrast"] >= 3, f"faint or hidden: {words}"
         for frame in frames:
             assert is_inside(box, frame) or not overlap(box, frame), f"across a border: {words}"
         for other in lines[:i]:
