@@ -38,6 +38,13 @@ HARD_CASES = [
     ("hard", 79),  # The longest island's name is in the prose.
 ]
 
+LONG_ENTRIES = {
+    ("hard", 1290, 11): "Thistle drops it off at Bramble Sands."
+    " Just misses Kingfisher and Starling.",
+    ("medium", 205, 10): "Wanderer drops it off at Heron Sands."
+    " Just misses Kittiwake and Tempest.",
+}
+
 # These are the rules that Sheet.solve plays by, so if their meaning changes, it has to change too.
 RULES = [
     "1. A ship can collect the letter from a barrel only on a later day than it was dropped off,"
@@ -418,6 +425,9 @@ def check_puzzle(name, seed, paper):
     check_fleet(sheet, level)
     assert vars(Sheet(key)) == vars(sheet), "the key is for another puzzle"
     journey = check_answer(sheet, key)
+    for day, row in enumerate(groups(key, "day")):
+        if words := LONG_ENTRIES.get((name, seed, day)):
+            assert diary_entry(row) == (f"Day {day}", words)
     check_standards(sheet, journey, level)
     check_notes(sheet, key, journey)
     return vars(sheet), texts(page), texts(key)

@@ -58,3 +58,7 @@ hard 583901 f973648ff91c day 22 by Pearl, then Nightjar, then Kittiwake, then Ro
 hard 999999 48d0f5d39c19 day 18 by Seahorse, then Nutmeg, then Otter, then Rosalind
 hard 4294967296 986f522ed154 day 24 by Mermaid, then Rosalind, then Tempest, then Orion
 hard 9223372036854775807 8a64a05b2bb2 day 23 by Thistle, then Seahorse, then Otter, then Wren
+medium 205 93b53621b40c day 17 by Rosalind, then Wanderer, then Tempest
+medium 599 6d14df60b094 day 16 by Kittiwake, then Seahorse, then Rosalind
+hard 187 834c307bf7c0 day 19 by Tempest, then Wren, then Swift, then Mermaid
+hard 1290 6342720b17c1 day 24 by Otter, then Thistle, then Kingfisher, then Walrus
