@@ -4,6 +4,7 @@
 An argument sets how many seeds to try at each level, besides the hard cases.
 """
 import base64
+import math
 import os
 import re
 import sys
@@ -30,6 +31,11 @@ def check_printing(tab, paper):
 
     drawn = [re.findall(rb"\bstream\n(.*?)endstream", pdf, re.S) for pdf in (usual, full_size)]
     assert drawn[0] and drawn[0] == drawn[1], "not printed at full size"
+
+    asked_for = print_to_pdf(tab, paper, preferCSSPageSize=True)
+    sheets = re.findall(rb"/MediaBox \[0 0 (\S+) (\S+)\]", asked_for)
+    [size] = [[float(points) * 25.4 / 72 for points in sheet] for sheet in sheets]
+    assert math.dist(size, PAPERS[paper]) < 0.5, "it asks the printer for another paper"
 
 
 def overlap(box, other):
