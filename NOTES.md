@@ -43,7 +43,7 @@
 - Letter pages have the same words and file names as A4 ones, and the same size of chart.
 - Every word is at least 6 mm from the paper's edge, fits its own box, and shows against what's
   behind it.
-- No two arrowheads overlap, on the sheet or the key.
+- No two arrowheads overlap, on the sheet or the key, and no track runs through another's arrowhead.
 - No diary entry is under 7 points. A long one keeps all its words, and takes more than one line.
 - Files of the same name are replaced. The exit code is 2 for a wrong command line, and 1 if a file
   can't be saved.

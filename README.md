@@ -18,6 +18,9 @@ route on the chart and the timetables, and says how late the tempting ship would
 It prints the names of the two files. The level and the seed are also at the foot of each page, and
 always make the same puzzle, on either paper. That usually takes less than a second.
 
+Print the pages at full size. They ask the browser for their paper and for no margins, and keep
+their words at least 6 mm from the edge.
+
 | Level | Islands | Ships | Ships in the answer | Home by day | Voyages filled in on the sheet |
 |-|-|-|-|-|-|
 | easy | 6 | 4 | 2 or 3 | 18 | all |
@@ -55,30 +58,49 @@ Two proofs are about what goes on the pages. Both stop before it's put into word
 - The diary has the right event for each day from the posting to the arrival: which barrel the
   letter waits in, which ship collects it, carries it or drops it off, and where (src/diary.stet).
 
+It's also proved that the size chosen for a diary entry is at least 7 points (src/key.stet). That
+it's drawn at that size, with all its words and inside its row, is only tested.
+
 The code that draws the sheet isn't given the answer, and the limits in package.stet stop the build
 if it calls the solver.
 
 ## What's only tested
 
-test/pupil.py, which needs Python 3, reads 75 sheets, solves them in its own way, and compares the
-keys with what it finds. It looks again for the rules and standards above, and only it shows:
+test/pupil.py, which needs Python 3, reads 81 puzzles' sheets on both papers, solves them in its own
+way, and compares the keys with what it finds. It looks again for the rules and standards above, and
+it shows:
 
 - That the pages show that puzzle and that answer, and that the levels match the table above.
 - That the sheet has the printed rules, five answer columns, and timetables that run to the level's
   last day with the right voyages filled in. It has no other words, and no route is marked.
-- That the page is A4 and the sheet's chart is at full size, which the proofs' 15 mm relies on.
+- That the pages are the chosen paper's size, with the same words on either, and that the sheet's
+  chart is at full size, which the proofs' 15 mm relies on.
 - That the chart's tracks, arrows and boats go the timetables' way, in their ships' colors.
 - That no chart, timetable, answer box or day of the diary covers another or runs off the page, and
   that each line of prose begins on the page and clear of them.
 - That the tempting ship can get the letter home, and that the key says truly how late.
 
+test/printer.py opens 12 puzzles' pages in Chromium, on both papers. It's skipped, with a message,
+where there's no Chromium. It shows:
+
+- That each page prints on one sheet, at full size.
+- That every word is at least 6 mm from the paper's edge, fits its own box, and runs into no other
+  word or border.
+- That every word shows against what's behind it, with nothing drawn over it, and is at least
+  5 points, or 7 in the diary.
+
 These are only tested too:
 
-- That a level and a seed always make the same puzzle. test/reprint.py compares 60 of them with what
-  the first version made. A change that fails it would spoil the sheets that are already printed.
+- That no arrowhead touches another, or another track's line, on charts that are made to be crowded.
+- That a diary entry fits its row however many ships it names, and that the longest diary has room
+  for three entries of two lines in each column. None of 19,500 puzzles had more than one.
+- That a level and a seed always make the same puzzle. test/reprint.py compares 64 of them, on both
+  papers, with what earlier versions made. A change that fails it would spoil the sheets that are
+  already printed.
 - That the search finds a puzzle at all. It tries new charts until it does, and it did for over
   10,000 seeds at each level. Both twists turn up.
 - The command line, a fresh seed for each run, saving the files, and the exit codes.
 
-No test checks that words fit their space. They did on 12,000 pages that were measured once in
-Chromium, with the Liberation fonts. The rest of the pages' look was only checked by eye.
+Words are measured with the fonts of the machine that runs the tests, so far the Liberation ones.
+They're as wide as Arial and Times New Roman, but Georgia, which the headings and the islands' names
+use where it's installed, hasn't been measured. The rest of the pages' look was only checked by eye.
