@@ -1,5 +1,9 @@
 # Notes
 
+## Open questions
+- Should the lines under a mistyped heading be left unchecked? Today it counts as no heading, so they
+  are checked against the puzzle above, and may be reported along with it.
+
 ## Rules that must always hold
 1. The key's delivery works: every ship is where its timetable says, and a letter is collected only
    on a day after it was dropped off.
@@ -13,6 +17,10 @@
    can be reprinted.
 9. Every word on a page can be read whole when it's printed.
 10. Each page prints on one sheet of the chosen paper.
+11. Only the key's delivery is marked right, and a route is marked broken exactly when it breaks one
+    of the rules for following a route.
+12. A late pupil's losses add up to exactly how late the letter is.
+13. Marking uses the very puzzle that was printed for that level and seed, and saves nothing.
 
 ## Other rules
 - The letter is posted on day 0, and the ships sail from day 1.
@@ -46,6 +54,18 @@
 - No two arrowheads overlap, on the sheet or the key, and no track runs through another's arrowhead.
 - No diary entry is under 7 points. A long one keeps all its words, and takes more than one line.
 - Files of the same name are replaced. The exit code is 2 for a wrong command line, and 1 if a file
-  can't be saved.
+  can't be saved or read, or a class's file has a bad line.
 - Each page is saved whole, the sheet first. A run that's killed, or whose output pipe is closed,
   may leave a sheet without its key. Running it again with that level and seed saves both.
+- A pupil's route is followed a collection or a drop at a time, up to its first mistake. Each is
+  checked for a letter that's already home, then a day that's too soon, then a ship that's elsewhere.
+- Where a leg has the same ship as the one before, and begins on the day that that one ends, the
+  letter stays aboard, even at home. That stop is checked like a drop, but loses nothing: days lost
+  by staying aboard are put down to the drop that follows.
+- A loss is measured against the earliest arrival that's still possible, even one after day 999.
+  Numbers in the report have no commas.
+- A pupil's name is all that comes before the line's first colon, and can't be blank. It's printed
+  with its own capitals and single spaces. Two pupils may have the same name.
+- A day over 999, or a comma with no leg on one side, makes a line bad. Each bad line is reported
+  once, with the first thing that's wrong with it.
+- A class's file is UTF-8, with or without a byte-order mark. Any other can't be read.
