@@ -1,0 +1,63 @@
+import ./fixtures { row_of_islands, ship }
+
+// The letter starts on island 0, and island 2 is home. The answer is ship 1, from day 3 to day 5.
+fn two_ships() -> Puzzle {
+  Puzzle(row_of_islands(), [ship("01....2"), ship("..032")], 12)
+}
+
+// Each leg is in the sheet's order: a ship, a day, an island and a day.
+fn marked(legs: [(ShipId, Int, IslandId, Int)]) -> Mark {
+  mark(
+    two_ships(),
+    legs.map(((id, first_day, island, day)) => Column {
+      ship: id,
+      first_day,
+      end: Call { day, island },
+    }),
+  )
+}
+
+fn elsewhere(id: ShipId, island: IslandId, day: Int) -> Mistake {
+  :elsewhere(id, Call { day, island })
+}
+
+test "a route with no mistake is right, late or unfinished" {
+  expect marked([(1, 3, 2, 5)]).verdict == :right
+  expect marked([(0, 1, 2, 7)]).verdict == :late(2)
+  expect marked([(0, 1, 1, 2)]).verdict == :unfinished(1)
+  expect marked([]).verdict == :unfinished(0)
+}
+
+test "a ship has to be where the letter is, and where it's dropped off" {
+  expect marked([(1, 4, 2, 5)]).verdict == :broken(1, elsewhere(1, 0, 4))
+  expect marked([(1, 3, 1, 5)]).verdict == :broken(1, elsewhere(1, 1, 5))
+  expect marked([(0, 1, 1, 2), (1, 3, 2, 5)]).verdict == :broken(2, elsewhere(1, 1, 3))
+}
+
+test "a day that's too soon comes before a ship that's elsewhere" {
+  expect marked([(1, 0, 2, 5)]).verdict == :broken(1, :collects_too_soon(1, 0))
+  expect marked([(0, 1, 0, 8), (1, each(7, 8), 2, 10)]).verdict
+    == :broken(2, :collects_too_soon(1, 8))
+  expect marked([(1, 3, each(0, 2), each(2, 3))]).verdict == :broken(1, :drops_too_soon(1, 3))
+}
+
+test "a letter that's home comes before any other mistake" {
+  expect marked([(1, 3, 2, 5), (0, each(1, 7), 0, 8)]).verdict == :broken(2, :already_home)
+  expect marked([(1, 3, 2, 5), (1, 10, 0, 13)]).verdict == :broken(2, :already_home)
+}
+
+test "a collection's mistake comes before its drop's, and only the first one counts" {
+  expect marked([(1, 4, 2, 4), (0, 0, 0, 0)]).verdict == :broken(1, elsewhere(1, 0, 4))
+}
+
+test "the letter stays aboard where a leg carries straight on, even at home" {
+  expect marked([(1, 3, 3, 4), (1, 4, 2, 5)]).verdict == :right
+  expect marked([(1, 3, 2, 5), (1, 5, 0, 8)]).verdict == :unfinished(0)
+  expect marked([(1, 3, 2, 5), (1, 5, 0, 8), (1, 8, 2, 10)]).verdict == :late(5)
+}
+
+test "a stop where the letter stays aboard is checked like a drop" {
+  expect marked([(1, 3, 1, 4), (1, 4, 2, 5)]).verdict == :broken(1, elsewhere(1, 1, 4))
+  expect marked([(1, 3, 0, 3), (1, 3, 2, 5)]).verdict == :broken(1, :drops_too_soon(1, 3))
+  expect marked([(1, 3, 3, 4), (1, 4, 3, 4)]).verdict == :broken(2, :drops_too_soon(1, 4))
+}
