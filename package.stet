@@ -4,7 +4,8 @@ stet 55 sha384:26ddffcae810c9e652173bd82c143449b901fbec22662ef3d37be99e9c436ea6b
 limits src/main.stet
   may edit $1
   // The sheet can't reach the solver by any of these ways, so it can't give the answer away.
-  only src/puzzles, src/maker, src/decoys may use src/delivery.quickest
+  only src/puzzles, src/maker, src/decoys, src/arrivals may use src/delivery.quickest
+  only src/marking may use src/arrivals.stet
   only src/maker, src/key may use src/decoys.stet
   only src/maker may use src/puzzles.Puzzle.new
   only src/main may use src/maker.stet
