@@ -1,4 +1,5 @@
-// Follows a pupil's route through a puzzle, and says what becomes of the letter.
+// Follows a pupil's route through a puzzle, and says where it goes wrong or loses time.
+import ./arrivals
 import ./puzzles { Puzzle, posting }
 import ./ships { Call, IslandId, ShipId }
 
@@ -13,27 +14,48 @@ pub type Mistake =
 
 pub type Verdict = right | late(days: Int) | unfinished(IslandId) | broken(leg_number: Int, Mistake)
 
-pub data Mark { verdict: Verdict }
+pub type Move = taking(ShipId, day: Int) | getting_off(Call)
+
+// A move that puts back the earliest arrival that's still possible.
+pub data Loss { move: Move, days: Int }
+
+pub data Mark { verdict: Verdict, losses: List<Loss> }
+
+// The earliest day on which the letter can still be home, and the moves that have put it back.
+data Outlook { earliest: Int, losses: List<Loss> = [] }
+
+fn Outlook.note(edit self, move: Move, earliest: Int) {
+  if earliest > @earliest { @losses.push(Loss { move, days: earliest - @earliest }) }
+  @earliest = earliest
+}
 
 pub fn mark(puzzle: Puzzle, columns: [Column]) -> Mark {
   require columns.all(column => column.ship < puzzle.fleet.size)
 
-  var letter = posting(puzzle.chart)
+  Puzzle { chart, fleet, .. } = puzzle
+  var letter = posting(chart), outlook = Outlook { earliest: puzzle.arrival_day() }
   for i, column in columns {
+    Column { ship, first_day, end } = column
     if not is_continued(columns, i - 1) {
       if collection_mistake(puzzle, letter, column) is some(mistake) {
-        return Mark { verdict: :broken(i + 1, mistake) }
+        return Mark { verdict: :broken(i + 1, mistake), losses: outlook.losses }
       }
+
+      outlook.note(:taking(ship, first_day), arrivals.from_ship(fleet, chart.home, ship, first_day))
     }
 
     if drop_mistake(puzzle, column) is some(mistake) {
-      return Mark { verdict: :broken(i + 1, mistake) }
+      return Mark { verdict: :broken(i + 1, mistake), losses: outlook.losses }
     }
 
-    letter = column.end
+    if not is_continued(columns, i) {
+      outlook.note(:getting_off(end), arrivals.from_barrel(fleet, chart.home, end))
+    }
+
+    letter = end
   }
 
-  Mark { verdict: ending(puzzle, letter) }
+  Mark { verdict: ending(puzzle, letter), losses: outlook.losses }
 }
 
 // The letter stays aboard at the end of this column, since the next one carries straight on.

@@ -61,3 +61,34 @@ test "a stop where the letter stays aboard is checked like a drop" {
   expect marked([(1, 3, 0, 3), (1, 3, 2, 5)]).verdict == :broken(1, :drops_too_soon(1, 3))
   expect marked([(1, 3, 3, 4), (1, 4, 3, 4)]).verdict == :broken(2, :drops_too_soon(1, 4))
 }
+
+fn taking(id: ShipId, day: Int, days: Int) -> Loss { Loss { move: :taking(id, day), days } }
+
+fn getting_off(island: IslandId, day: Int, days: Int) -> Loss {
+  Loss { move: :getting_off(Call { day, island }), days }
+}
+
+test "the key's delivery loses nothing, and neither does a letter that's never collected" {
+  expect marked([(1, 3, 2, 5)]).losses == [] and marked([]).losses == []
+}
+
+test "each collection and drop loses the days by which it puts back the earliest arrival" {
+  expect marked([(0, 1, 2, 7)]).losses == [taking(0, 1, 2)]
+  expect marked([(1, 3, 2, 10)]).losses == [getting_off(2, 10, 5)]
+  expect marked([(0, 1, 1, 2), (0, 9, 2, 14)])
+    == Mark { verdict: :late(9), losses: [taking(0, 1, 2), getting_off(1, 2, 7)] }
+}
+
+test "staying aboard past home is put down to the drop that follows" {
+  expect marked([(1, 3, 2, 5), (1, 5, 0, 8), (1, 8, 2, 10)]).losses == [getting_off(2, 10, 5)]
+}
+
+test "a broken route keeps the losses before its mistake, and has no others" {
+  expect marked([(0, 1, 2, 6)]).losses == [taking(0, 1, 2)]
+  expect marked([(0, 2, 2, 7)]).losses == []
+  expect marked([(1, 3, 3, 4), (1, 4, 2, 6)]).losses == []
+}
+
+test "a loss is found however far past the last day it is" {
+  expect marked([(1, 998, 3, 999)]).losses == [taking(1, 998, 995), getting_off(3, 999, 5)]
+}
