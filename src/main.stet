@@ -1,6 +1,7 @@
 // letters [--level LEVEL] [--seed N] [--paper PAPER] FOLDER
 import cli
 import io
+import ./class_file { Edition }
 import ./key
 import ./levels { Level }
 import ./maker { Seed }
@@ -24,7 +25,7 @@ const random_seeds = 1_000_000
 
 fn save_puzzle(folder: Path, level: Level, seed: Seed, paper: Paper) {
   puzzle = maker.make(level, seed)
-  edition = "Puzzle {seed}, {level.name}"
+  edition = Edition { level, seed }.foot()
   io.make_folders(folder)
   pages = [
     ("sheet", sheet.draw(puzzle.chart, puzzle.fleet, level, edition, paper)),

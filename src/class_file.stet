@@ -1,0 +1,108 @@
+// Reads the routes that a teacher has typed in for a class.
+import unicode
+import ./levels { Level }
+import ./maker { Seed }
+import ./marking { Column }
+import ./puzzles { Puzzle }
+import ./ships { Call }
+
+const last_day = 999
+
+// Which puzzle a page is for.
+pub data Edition { level: Level, seed: Seed }
+
+// This is at the foot of each page, and is copied from there as a heading.
+pub fn Edition.foot(self) -> Text { "Puzzle {@seed}, {@level.name}" }
+
+pub data Pupil { name: Text, columns: List<Column> }
+
+// A heading, and the lines under it.
+pub data Section { edition: Edition, puzzle: Puzzle, pupils: List<Pupil> }
+
+pub type Problem =
+  | neither_form
+  | no_heading
+  | no_name
+  | bad_leg(leg_number: Int)
+  | bad_day(Text)
+  | unknown_ship(Edition, Text)
+  | unknown_island(Edition, Text)
+
+pub data BadLine { number: Int, problem: Problem }
+pub data BadLines { lines: List<BadLine> }
+
+pub fn BadLine.describe(self) -> Text {
+  "line {@number}: " + match @problem {
+    :neither_form => `expected a heading like "Puzzle 25, easy" or a route like "Ana: T 4 F 5"`
+    :no_heading => `a route needs a heading like "Puzzle 25, easy" above it`
+    :no_name => "there's no name before the colon"
+    :bad_leg(number) => "leg {number} should be a ship, a day, an island and a day"
+    :bad_day(typed) => "\"{typed}\" isn't a day from 0 to {last_day}"
+    :unknown_ship(edition, typed) => "there's no ship \"{typed}\" in {edition.foot()}"
+    :unknown_island(edition, typed) => "there's no island \"{typed}\" in {edition.foot()}"
+  }
+}
+
+// Fails with all the bad lines, if there are any. `make` returns the puzzle for a heading.
+pub fn read(text: Str, make: fn(Edition) -> Puzzle) -> List<Section> {
+  // A puzzle is slow to make, and its heading may be copied from every pupil's sheet.
+  var made = Map<Edition, Puzzle>()
+  var sections = List<Section>(), bad_lines = List<BadLine>()
+  for index, line in text.lines() {
+    if unicode.trim(line).is_empty() { continue }
+    if read_heading(line) is some(edition) {
+      puzzle = made.get_or_insert_by(edition, () => make(edition))
+      sections.push(Section { edition, puzzle, pupils: [] })
+    } else {
+      add_pupil(edit sections, line) catch problem {
+        bad_lines.push(BadLine { number: index + 1, problem })
+      }
+    }
+  }
+
+  if not bad_lines.is_empty() { fail BadLines { lines: bad_lines } }
+  sections
+}
+
+fn read_heading(line: Str) -> Edition? {
+  (before, after) = line.cut(',')
+  [word, number] = unicode.words(before) else return none
+  if not word.equals_no_case_ascii("Puzzle") { return none }
+  level = try Level.from_name(unicode.trim(try after).lower_ascii())
+  Edition { level, seed: try number.parse_digits(10) }
+}
+
+fn add_pupil(edit sections: List<Section>, line: Str) {
+  (before, some(route)) = line.cut(':') else fail Problem.neither_form
+  name = unicode.words(before).join(" ")
+  if name.is_empty() { fail Problem.no_name }
+  edit section = sections.last() else fail Problem.no_heading
+  var columns = List<Column>()
+  if not unicode.trim(route).is_empty() {
+    for leg in route.split(',') { columns.push(section.read_leg(leg, columns.size + 1)) }
+  }
+
+  section.pupils.push(Pupil { name, columns })
+}
+
+fn Section.read_leg(self, leg: Str, number: Int) -> Column {
+  // An island's name may take two words.
+  words = unicode.words(leg)
+  if words.size is not 4 | 5 { fail Problem.bad_leg(number) }
+  ship = @puzzle.fleet.find_where(each => stands_for(words[0], each.name))
+    else fail Problem.unknown_ship(@edition, words[0])
+  first_day = read_day(words[1])
+  place = words[2..words.size - 1].join(" ")
+  island = @puzzle.chart.islands.find_where(each => stands_for(place, each.name))
+    else fail Problem.unknown_island(@edition, place)
+  Column { ship, first_day, end: Call { day: read_day(words[words.size - 1]), island } }
+}
+
+fn read_day(typed: Str) -> Int {
+  typed.parse_digits_max(10, last_day) else fail Problem.bad_day(typed)
+}
+
+// No two names in a puzzle have the same initial, so this is true of one at most.
+fn stands_for(typed: Str, name: Str) -> Bool {
+  [name, name.cut(' ').0, name.first_bytes(1)].any(form => form.equals_no_case_ascii(typed))
+}

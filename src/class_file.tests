@@ -1,0 +1,106 @@
+import ./fixtures { row_of_islands, ship }
+
+// Its islands are Auk Rock, Beacon Cay, Coral Isle and Dune Head.
+fn any_puzzle(_edition: Edition) -> Puzzle {
+  Puzzle(row_of_islands(), [ship("01....2", "Petrel"), ship("..032", "Wren")], 12) catch _ {
+    panic("the puzzle is fair")
+  }
+}
+
+fn pupils_in(lines: Str) -> List<Pupil> { read("Puzzle 1, easy\n{lines}", any_puzzle)[0].pupils }
+
+fn complaints(text: Str) -> List<Text> {
+  _ = read(text, any_puzzle) catch e { return e.lines.map(line => line.describe()) }
+  []
+}
+
+test "a page's foot is read back as a heading" (edition: Edition) {
+  expect read_heading(edition.foot()) == edition
+}
+
+test "each heading has the lines under it, even if it's repeated or has none" {
+  sections = read("Puzzle 1, easy\nA:\nB:\nPuzzle 2, hard\nPuzzle 1, easy\nA:", any_puzzle)
+  expect sections.map(section => section.edition.foot())
+    == ["Puzzle 1, easy", "Puzzle 2, hard", "Puzzle 1, easy"]
+  expect sections.map(section => section.pupils.map(pupil => pupil.name).join(" "))
+    == ["A B", "", "A"]
+}
+
+test "a puzzle is made once, however often its heading comes" {
+  var made = List<Text>()
+  _ = read("Puzzle 1, easy\nPuzzle 1, hard\nPuzzle 2, easy\npuzzle 01,EASY", edition => {
+    made.push(edition.foot())
+    any_puzzle(edition)
+  })
+
+  expect made == ["Puzzle 1, easy", "Puzzle 1, hard", "Puzzle 2, easy"]
+}
+
+test "a ship or an island is given by its name, first word or initial" {
+  leg = "{each("Wren", "wREN", "w")} 0 {each("Coral Isle", "coral  ISLE", "Coral", "c")} 999"
+  column = Column { ship: 1, first_day: 0, end: Call { day: 999, island: 2 } }
+  expect pupils_in("Ana: {leg},{leg}") == [Pupil { name: "Ana", columns: [column, column] }]
+}
+
+test "spaces, blank lines, a byte-order mark and Windows line endings make no difference" {
+  text = "\u{feff} PUZZLE\u{a0} 1 ,Easy \r\n\r\n \t\r\n  Zoë  de la Cruz :W\t3  C 5 \r\nEli: \r\n"
+  expect read(text, any_puzzle)[0].pupils == pupils_in("Zoë de la Cruz: W 3 C 5\nEli:")
+}
+
+test "a name may have a comma, or look like a heading" {
+  name = each("Cruz, Zoë", "Puzzle 1, easy")
+  expect pupils_in("{name}:") == [Pupil { name, columns: [] }]
+}
+
+test "a line that's nearly a heading fits neither form" {
+  line = each(
+    "Puzzle 1",
+    "Puzzle 1 easy",
+    "Puzzle 1, tricky",
+    "Puzzle -1, easy",
+    "Puzzle, easy",
+    "Puzzle 1, easy, hard",
+    "Puzzle 9223372036854775808, easy",
+    "Riddle 1, easy",
+    "Ana W 3 C 5",
+  )
+  expect complaints(line)
+    == [`line 1: expected a heading like "Puzzle 25, easy" or a route like "Ana: T 4 F 5"`]
+}
+
+test "every bad line is reported by its number, with what's wrong" {
+  text = """
+    Ana: W 3 C 5
+    Puzzle 1, easy
+
+    Ben: W 3 C 5
+    : W 3 C 5
+    Cy: W 3 C
+    Dee: W 3 C 5,
+    Eli: W 3 D 4 W 4 C 5
+    Fay: W 3 C 1000
+    Gus: W -3 C 5
+    Hal: Wr 3 C 5
+    Ida: C 3 W 5
+    Jo: W 3 Coral Cay 5
+    Kit: W 3 Isle 5
+    """
+  expect complaints(text) == [
+    `line 1: a route needs a heading like "Puzzle 25, easy" above it`,
+    "line 5: there's no name before the colon",
+    "line 6: leg 1 should be a ship, a day, an island and a day",
+    "line 7: leg 2 should be a ship, a day, an island and a day",
+    "line 8: leg 1 should be a ship, a day, an island and a day",
+    `line 9: "1000" isn't a day from 0 to 999`,
+    `line 10: "-3" isn't a day from 0 to 999`,
+    `line 11: there's no ship "Wr" in Puzzle 1, easy`,
+    `line 12: there's no ship "C" in Puzzle 1, easy`,
+    `line 13: there's no island "Coral Cay" in Puzzle 1, easy`,
+    `line 14: there's no island "Isle" in Puzzle 1, easy`,
+  ]
+}
+
+test "any text at all is read or refused without a panic" (text: Text) {
+  expect complaints("Puzzle 1, easy\n{each("", "Ana: ", "Ana: W 3 ")}{text}").size
+    <= text.count("\n") + 1
+}
