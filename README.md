@@ -27,6 +27,38 @@ their words at least 6 mm from the edge.
 | medium | 8 | 5 | 3 | 24 | the first two |
 | hard | 9 | 6 | 4 | 28 | the first |
 
+## Marking a class
+
+    tmp/main --mark class.txt
+
+This prints a report and saves nothing. It takes no folder, level, seed or paper. The file has a
+heading, copied from the sheet's foot, and then a line for each pupil. It may have several headings.
+
+    Puzzle 1290, hard
+    Ana: Otter 3 Iguana Head 5, Thistle 7 Bramble 11, K 16 G 18, W 20 C 24
+    Ben: N 1 D 4, T 13 B 20, K 21 G 23, W 30 C 34
+    Cy: O 3 I 5, T 7 B 11, K 11 G 13, W 20 C 24
+    Eli:
+
+Each leg is a column of the sheet: ship, day collected, island, day dropped off. Give a ship or an
+island by its name, first word or initial, and a day from 0 to 999. Capitals and extra spaces don't
+matter. If a pupil has used a column for every stop, type it as it is, and the letter stays aboard.
+
+    Puzzle 1290, hard: home on day 24.
+    Ana: right.
+    Ben: late by 10 days.
+      Taking Nightjar on day 1 loses 10 days.
+    Cy: broken in leg 3.
+      Kingfisher can't collect it until after day 11.
+    Eli: unfinished at Eider Reef.
+    4 marked: 1 right, 1 late, 1 unfinished, 1 broken.
+
+A route is followed as far as its first mistake, which makes it *broken*. One with no mistake is
+*right*, *late*, or *unfinished* if it doesn't end at home. A collection or a drop *loses* the days
+by which it puts back the earliest arrival that's still possible.
+
+If a line can't be understood, nobody is marked, and each such line is listed with what's wrong.
+
 ## What's proved
 
 Every puzzle is solved and checked before it's drawn, and one that fails is thrown away. It's proved
