@@ -1,11 +1,37 @@
 // The earliest day on which a letter that's on its way can still be home, however late that is.
-import ./delivery { Errand }
-import ./ships { Call, IslandId, Ship, ShipId }
+import ./delivery { Errand, Leg, delivers, is_relay }
+import ./ships { Call, IslandId, Ship }
+
+// A letter that's dropped off like this can be home on this day or sooner.
+spec fn can_arrive(fleet: [Ship], home: IslandId, drop: Call, day: Int) -> Bool {
+  any legs: [Leg] { delivers(fleet, drop, legs, home, day) }
+}
+
+// The ship makes this call, after the given day.
+spec fn calls_later(ship: Ship, day: Int, call: Call) -> Bool {
+  day < call.day and ship.island_on(call.day) == call.island
+}
+
+// The same for a letter that's aboard this ship since some day, and may get off at any later call.
+spec fn can_arrive_aboard(fleet: [Ship], home: IslandId, ship: Ship, since: Int, day: Int) -> Bool {
+  any call: Call {
+    calls_later(ship, since, call) and can_arrive(fleet, home, call, day)
+  }
+}
 
 // Ships go round in circles, so a letter can always get back to where it was posted. That's why
 // home is never out of reach of a letter that has sailed from the start of a puzzle.
 pub fn from_barrel(fleet: [Ship], home: IslandId, drop: Call) -> Int {
-  if drop.island == home { return drop.day }
+  claim can_arrive(fleet, home, drop, result) and not can_arrive(fleet, home, drop, result - 1)
+
+  if drop.island == home {
+    prove delivers(fleet, drop, [], home, drop.day)
+    prove every legs: [Leg] { not delivers(fleet, drop, legs, home, drop.day - 1) } by {
+      if is_relay(fleet, drop, legs) { delivery.relays_run_in_order(fleet, drop, legs) }
+    }
+
+    return drop.day
+  }
 
   // A letter never needs a ship twice, nor more than a cycle to wait for it and a cycle aboard.
   last_day = drop.day + fleet.sum(ship => 2 * ship.cycle())
@@ -14,14 +40,76 @@ pub fn from_barrel(fleet: [Ship], home: IslandId, drop: Call) -> Int {
   route.legs[route.legs.size - 1].dropped.day
 }
 
-// The letter is aboard this ship on this day, and may get off at any later call.
-pub fn from_ship(fleet: [Ship], home: IslandId, id: ShipId, day: Int) -> Int {
+// The letter is aboard this ship on this day.
+pub fn from_ship(fleet: [Ship], home: IslandId, ship: Ship, day: Int) -> Int {
+  require day >= 0
+
+  claim can_arrive_aboard(fleet, home, ship, day, result)
+  claim not can_arrive_aboard(fleet, home, ship, day, result - 1)
+
   // After one cycle, the ship only comes back to barrels that the letter could be waiting in.
-  var arrivals = List<Int>()
-  for later in day + 1..day + 1 + fleet[id].cycle() {
-    island = fleet[id].island_on(later) else continue
-    arrivals.push(from_barrel(fleet, home, Call { day: later, island }))
+  var best: Int? = none
+  for later in day + 1..day + 1 + ship.cycle() {
+    invariant if best is some(arrival) { can_arrive_aboard(fleet, home, ship, day, arrival) }
+    invariant every call: Call {
+      if calls_later(ship, day, call) and call.day < later {
+        best is some(arrival) and not can_arrive(fleet, home, call, arrival - 1)
+      }
+    }
+
+    island = ship.island_on(later) else continue
+    arrival = from_barrel(fleet, home, Call { day: later, island })
+    best = min(arrival, best else arrival)
   }
 
-  arrivals.min() else panic("the ship calls somewhere")
+  earliest = best else panic("the ship calls somewhere")
+  prove every call: Call {
+    if calls_later(ship, day, call) { not can_arrive(fleet, home, call, earliest - 1) }
+  } by {
+    one_cycle_is_enough(fleet, home, ship, day, call, earliest - 1)
+  }
+
+  earliest
+}
+
+// If the letter can be home in time from any of a ship's later calls, it can from one in this
+// cycle.
+proof fn one_cycle_is_enough(
+  fleet: [Ship],
+  home: IslandId,
+  ship: Ship,
+  since: Int,
+  call: Call,
+  day: Int,
+) {
+  require since >= 0, calls_later(ship, since, call)
+  decreases call.day
+
+  claim if can_arrive(fleet, home, call, day) {
+    any early: Call {
+      calls_later(ship, since, early)
+        and early.day <= since + ship.voyage.size
+        and can_arrive(fleet, home, early, day)
+    }
+  }
+
+  if call.day > since + ship.voyage.size {
+    sooner = Call { ..call, day: call.day - ship.voyage.size }
+    prove ship.island_on(sooner.day) == ship.island_on(call.day)
+    prove every legs: [Leg] {
+      if delivers(fleet, call, legs, home, day) { delivers(fleet, sooner, legs, home, day) }
+    } by {
+      letters_can_wait(fleet, sooner, call, legs)
+    }
+
+    one_cycle_is_enough(fleet, home, ship, since, sooner, day)
+  }
+}
+
+// A letter that's in a barrel sooner can take all the same ships.
+proof fn letters_can_wait(fleet: [Ship], sooner: Call, drop: Call, legs: [Leg]) {
+  require sooner.island == drop.island, sooner.day <= drop.day
+  claim if is_relay(fleet, drop, legs) { is_relay(fleet, sooner, legs) }
+
+  if legs.size > 0 { letters_can_wait(fleet, sooner, drop, legs[..legs.size - 1]) }
 }

@@ -2,6 +2,8 @@ import ./fixtures { ship }
 
 // Island 2 is home in all of these.
 
+fn aboard_first(fleet: [Ship], day: Int) -> Int { from_ship(fleet, 2, fleet[0], day) }
+
 test "a letter that's dropped off at home has arrived" {
   expect from_barrel([ship("02")], 2, Call { day: 40, island: 2 }) == 40
 }
@@ -17,10 +19,10 @@ test "home is found even if each wait and each ride takes most of a cycle" {
 }
 
 test "a letter that's aboard gets off at the best call, which needn't be the next" {
-  expect from_ship([ship("013"), ship("....32")], 2, 0, 1) == 6
-  expect from_ship([ship("2.01")], 2, 0, 3) == 5
+  expect aboard_first([ship("013"), ship("....32")], 1) == 6
+  expect aboard_first([ship("2.01")], 3) == 5
 }
 
 test "a letter that's aboard can't get off where it has just been collected until it's back" {
-  expect from_ship([ship("0.1."), ship(".02")], 2, 0, 1) == 9
+  expect aboard_first([ship("0.1."), ship(".02")], 1) == 9
 }

@@ -41,7 +41,10 @@ pub fn mark(puzzle: Puzzle, columns: [Column]) -> Mark {
         return Mark { verdict: :broken(i + 1, mistake), losses: outlook.losses }
       }
 
-      outlook.note(:taking(ship, first_day), arrivals.from_ship(fleet, chart.home, ship, first_day))
+      outlook.note(
+        :taking(ship, first_day),
+        arrivals.from_ship(fleet, chart.home, fleet[ship], first_day),
+      )
     }
 
     if drop_mistake(puzzle, column) is some(mistake) {
