@@ -7,16 +7,16 @@ spec fn can_arrive(fleet: [Ship], home: IslandId, drop: Call, day: Int) -> Bool 
   any legs: [Leg] { delivers(fleet, drop, legs, home, day) }
 }
 
-// The ship makes this call, after the given day.
-spec fn calls_later(ship: Ship, day: Int, call: Call) -> Bool {
-  day < call.day and ship.island_on(call.day) == call.island
-}
-
 // The same for a letter that's aboard this ship since some day, and may get off at any later call.
 spec fn can_arrive_aboard(fleet: [Ship], home: IslandId, ship: Ship, since: Int, day: Int) -> Bool {
   any call: Call {
     calls_later(ship, since, call) and can_arrive(fleet, home, call, day)
   }
+}
+
+// The ship makes this call, after the given day.
+spec fn calls_later(ship: Ship, day: Int, call: Call) -> Bool {
+  day < call.day and ship.island_on(call.day) == call.island
 }
 
 // Ships go round in circles, so a letter can always get back to where it was posted. That's why
@@ -50,7 +50,6 @@ pub fn from_ship(fleet: [Ship], home: IslandId, ship: Ship, day: Int) -> Int {
   // After one cycle, the ship only comes back to barrels that the letter could be waiting in.
   var best: Int? = none
   for later in day + 1..day + 1 + ship.cycle() {
-    invariant if best is some(arrival) { can_arrive_aboard(fleet, home, ship, day, arrival) }
     invariant every call: Call {
       if calls_later(ship, day, call) and call.day < later {
         best is some(arrival) and not can_arrive(fleet, home, call, arrival - 1)
@@ -95,21 +94,12 @@ proof fn one_cycle_is_enough(
 
   if call.day > since + ship.voyage.size {
     sooner = Call { ..call, day: call.day - ship.voyage.size }
-    prove ship.island_on(sooner.day) == ship.island_on(call.day)
+
+    // A letter that's in the barrel a cycle sooner can wait, and take all the same ships.
     prove every legs: [Leg] {
       if delivers(fleet, call, legs, home, day) { delivers(fleet, sooner, legs, home, day) }
-    } by {
-      letters_can_wait(fleet, sooner, call, legs)
     }
 
     one_cycle_is_enough(fleet, home, ship, since, sooner, day)
   }
-}
-
-// A letter that's in a barrel sooner can take all the same ships.
-proof fn letters_can_wait(fleet: [Ship], sooner: Call, drop: Call, legs: [Leg]) {
-  require sooner.island == drop.island, sooner.day <= drop.day
-  claim if is_relay(fleet, drop, legs) { is_relay(fleet, sooner, legs) }
-
-  if legs.size > 0 { letters_can_wait(fleet, sooner, drop, legs[..legs.size - 1]) }
 }

@@ -100,7 +100,6 @@ pub fn mark(puzzle: Puzzle, columns: [Column]) -> Mark {
   Puzzle { chart, fleet, .. } = puzzle
   var letter = posting(chart), outlook = Outlook { earliest: puzzle.arrival_day() }
   for i, column in columns {
-    invariant every earlier in 0..i { keeps_the_rules(puzzle, columns, earlier) }
     invariant letter == end_before(puzzle, columns, i)
     invariant outlook.earliest == puzzle.arrival_day() + outlook.losses.sum(loss => loss.days)
     invariant if i > 0 and letter.island == chart.home and not stays_aboard(columns, i) {
