@@ -93,6 +93,19 @@ Two proofs are about what goes on the pages. Both stop before it's put into word
 It's also proved that the size chosen for a diary entry is at least 7 points (src/key.stet). That
 it's drawn at that size, with all its words and inside its row, is only tested.
 
+These are proved of marking, once a route's legs have been read (src/marking.stet):
+
+- A route is broken exactly when it breaks a rule, and in the first leg that does.
+- Any other route is right exactly when it's the key's delivery, with or without its stops aboard.
+  The key's own legs are never marked anything else.
+- A late route ends at home, that many days after the key's, and its losses add up to those days.
+  An unfinished one ends at the island that's named, which isn't home.
+- The earliest arrival that's found from a barrel, or from aboard a ship, can be made and can't be
+  beaten (src/arrivals.stet). That one is always found, and that each loss is put down to the right
+  collection or drop, are only tested.
+
+It's also proved that marking does nothing to files but read them (src/main.stet).
+
 The code that draws the sheet isn't given the answer, and the limits in package.stet stop the build
 if it calls the solver.
 
@@ -121,8 +134,16 @@ where there's no Chromium. It shows:
 - That every word shows against what's behind it, with nothing drawn over it, and is at least
   5 points, or 7 in the diary.
 
+test/teacher.py makes up 3,000 routes for 30 puzzles, some of them running to day 999. It marks them
+in its own way from the printed sheets, and compares the whole report. It shows:
+
+- That marking uses the puzzle that was printed, and reads each ship and island as it was meant.
+- That each mistake is named rightly, and each loss has the right move and number of days.
+- That the report has the right words, order and tally.
+
 These are only tested too:
 
+- Which lines of a class's file are refused, and what's said about them.
 - That no arrowhead touches another, or another track's line, on charts that are made to be crowded.
 - That a diary entry fits its row however many ships it names, and that the longest diary has room
   for three entries of two lines in each column. None of 19,500 puzzles had more than one.
