@@ -1,8 +1,9 @@
 # Notes
 
 ## Open questions
-- Should the lines under a mistyped heading be left unchecked? Today it counts as no heading, so they
-  are checked against the puzzle above, and may be reported along with it.
+- What should `--hint 2` do where the answer has only two legs, as about half of the easy ones do?
+  Filling in both would give the answer away, against rule 6. Today it fills in just the first,
+  saves the sheet under its `hint2` name, and says so on standard error. It could refuse instead.
 
 ## Rules that must always hold
 1. The key's delivery works: every ship is where its timetable says, and a letter is collected only
@@ -21,6 +22,9 @@
     of the rules for following a route.
 12. A late pupil's losses add up to exactly how late the letter is.
 13. Marking uses the very puzzle that was printed for that level and seed, and saves nothing.
+14. What a hint fills in is exactly how the key's delivery begins.
+15. A hinted sheet has the same puzzle as the plain one, so one key and one heading mark both.
+16. Without `--hint`, no page shows any sign of hints.
 
 ## Other rules
 - The letter is posted on day 0, and the ships sail from day 1.
@@ -48,6 +52,9 @@
   way, but not those that call on a day when it's collected.
 - The seed chooses the twist. The sheet always has five answer columns, and timetables that run at
   least to the level's last day, so that neither hints at the answer.
+- A hint never fills in the answer's last leg. With no seed, the puzzle is drawn from those whose
+  answers are longer than the hint, so all N columns are filled.
+- A hinted run leaves alone any plain sheet, or sheet with the other hint, that's in the folder.
 - Letter pages have the same words and file names as A4 ones, and the same size of chart.
 - Every word is at least 6 mm from the paper's edge, fits its own box, and shows against what's
   behind it.
@@ -68,4 +75,6 @@
   with its own capitals and single spaces. Two pupils may have the same name.
 - A day over 999, or a comma with no leg on one side, makes a line bad. Each bad line is reported
   once, with the first thing that's wrong with it.
+- A mistyped heading counts as no heading. The lines under it are checked against the puzzle above,
+  and may be reported along with it.
 - A class's file is UTF-8, with or without a byte-order mark. Any other can't be read.
