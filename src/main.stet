@@ -1,8 +1,9 @@
-// letters [--level LEVEL] [--seed N] [--paper PAPER] FOLDER
+// letters [--level LEVEL] [--seed N] [--paper PAPER] [--hint N] FOLDER
 // letters --mark FILE
 import cli
 import io
 import ./class_file { Edition }
+import ./hints { Hint }
 import ./key
 import ./levels { Level }
 import ./maker { Seed }
@@ -19,34 +20,46 @@ data Options {
   level: Level?,    // how hard the puzzle is, which is medium if it's left out
   seed: Seed?,      // the puzzle's number, which is random if it's left out
   paper: Paper?,    // what the pages will be printed on, which is a4 if it's left out
+  hint: Hint?,      // fill in the route's first 1 or 2 legs on the sheet, but never its last
   mark: cli.File?,  // the routes to mark, in place of making a puzzle
 }
-  where mark is none or (folder is none and level is none and seed is none and paper is none),
-    "--mark can't be used with a FOLDER, --level, --seed or --paper"
+  where mark is none
+      or (folder is none and level is none and seed is none and paper is none and hint is none),
+    "--mark can't be used with a FOLDER, --level, --seed, --paper or --hint"
 
 Options is cli.Cli {
   folder as "FOLDER",
   level as "--level",
   seed as "--seed N",
   paper as "--paper",
+  hint as "--hint N",
   mark as "--mark FILE"
 }
 
 // A seed that's chosen for the user is short enough to copy from the foot of the page.
 const random_seeds = 1_000_000
 
-fn save_puzzle(folder: Path, level: Level, seed: Seed, paper: Paper) {
+fn save_puzzle(folder: Path, level: Level, seed: Seed, paper: Paper, hint: Hint?) {
   puzzle = maker.make(level, seed)
   edition = Edition { level, seed }.foot()
+  (sheet_name, head_start) = match hint {
+    some(legs) => ("hint{legs}-sheet", hints.head_start(puzzle, legs))
+    none => ("sheet", [])
+  }
+
   io.make_folders(folder)
   pages = [
-    ("sheet", sheet.draw(puzzle.chart, puzzle.fleet, level, edition, paper)),
+    (sheet_name, sheet.draw(puzzle.chart, puzzle.fleet, head_start, level, edition, paper)),
     ("key", key.draw(puzzle, edition, paper)),
   ]
   for (page, picture) in pages {
     name = "{level.name}-{seed}-{page}.svg"
     io.save("{folder}/{name}", picture)
     Console.print(name)
+  }
+
+  if hint is some(legs) and head_start.size < legs {
+    io.print_error("letters: only the first leg is filled in, since two would be the whole answer")
   }
 }
 
@@ -70,7 +83,13 @@ fn main() -> u8 {
   folder =
     options.folder else return cli.report(cli.invalid("letters", "FOLDER or --mark is needed"))
   seed = options.seed else Random.below(random_seeds)
-  save_puzzle(folder.path(), options.level else :medium, seed, options.paper else :a4) catch e {
+  save_puzzle(
+    folder.path(),
+    options.level else :medium,
+    seed,
+    options.paper else :a4,
+    options.hint,
+  ) catch e {
     return io.report(1, "letters: {e}")
   }
 

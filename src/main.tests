@@ -13,7 +13,7 @@ test "it saves the puzzle in a new folder, and prints what it saved" with scenar
       == CommandResult { stdout: "easy-7-sheet.svg\neasy-7-key.svg\n" }
     puzzle = maker.make(:easy, 7)
     expect read_file("class/monday/easy-7-sheet.svg")
-      == sheet.draw(puzzle.chart, puzzle.fleet, :easy, "Puzzle 7, easy", :a4)
+      == sheet.draw(puzzle.chart, puzzle.fleet, [], :easy, "Puzzle 7, easy", :a4)
     expect read_file("class/monday/easy-7-key.svg") == key.draw(puzzle, "Puzzle 7, easy", :a4)
   })
 }
@@ -95,6 +95,85 @@ test "a full disk is reported, and leaves the old pages whole" with scenarios {
 test "two runs can save in one new folder at the same time" with scenarios {
   with_tool(() => {
     check_concurrent("--level easy --seed 7 out", "--level easy --seed {each(7, 8)} out")
+  })
+}
+
+// Returns the words of "Your route" on a saved sheet, a row at a time.
+fn route_words(name: Str) -> Text {
+  picture = read_file(name) else panic("{name} wasn't saved")
+  (_, some(route)) = picture.cut_text("<g class='your-route'>") else panic("it has no route")
+  lines = route.cut_text("</g>").0.lines()
+  lines.filter_map(line => line.strip_suffix("</text>")?.cut_last('>').1).join(" ")
+}
+
+test "a hint fills in the first columns, on a sheet that's saved in place of the plain one"
+    with scenarios {
+  (options, puzzle, hint, words) = each(
+    (
+      "--level medium --seed 599 --hint 1",
+      "medium-599",
+      "hint1",
+      "Ship 1st Kittiwake 2nd 3rd 4th 5th Collects on day 2 Drops it off at Dagger Point on day 3",
+    ),
+    (
+      "--seed 599 --hint 2",
+      "medium-599",
+      "hint2",
+      "Ship 1st Kittiwake 2nd Seahorse 3rd 4th 5th Collects on day 2 7"
+        + " Drops it off at Dagger Point Iron Rock on day 3 9",
+    ),
+    (
+      "--level hard --seed 77 --paper letter --hint 2",
+      "hard-77",
+      "hint2",
+      "Ship 1st Rambler 2nd Seahorse 3rd 4th 5th Collects on day 3 12"
+        + " Drops it off at Honey Point Drizzle Reef on day 7 13",
+    ),
+    (
+      "--hint 1 --level easy --seed 4",
+      "easy-4",
+      "hint1",
+      "Ship 1st Mermaid 2nd 3rd 4th 5th Collects on day 2 Drops it off at Amber Rock on day 4",
+    ),
+  )
+  with_tool(() => {
+    expect run_command("{options} out")
+      == CommandResult { stdout: "{puzzle}-{hint}-sheet.svg\n{puzzle}-key.svg\n" }
+    expect route_words("out/{puzzle}-{hint}-sheet.svg") == words
+    expect read_file("out/{puzzle}-sheet.svg") is none
+  })
+}
+
+test "a hinted sheet shares a folder with the plain one, and has the same key" with scenarios {
+  with_tool(() => {
+    expect run_command("--seed 599 out")
+      == CommandResult { stdout: "medium-599-sheet.svg\nmedium-599-key.svg\n" }
+    names = ["out/medium-599-sheet.svg", "out/medium-599-key.svg"]
+    plain = names.map(name => read_file(name))
+    expect run_command("--seed 599 --hint {each(1, 2)} out").exit_code == 0
+    expect names.map(name => read_file(name)) == plain
+  })
+}
+
+test "a hint that would be the whole answer stops a leg short, and says so" with scenarios {
+  with_tool(() => {
+    expect run_command("--level easy --seed 25 --hint 2 out") == CommandResult {
+      stdout: "easy-25-hint2-sheet.svg\neasy-25-key.svg\n",
+      stderr: "letters: only the first leg is filled in, since two would be the whole answer\n",
+    }
+
+    expect route_words("out/easy-25-hint2-sheet.svg")
+      == "Ship 1st Tempest 2nd 3rd 4th 5th Collects on day 4 Drops it off at Fern Cay on day 5"
+  })
+}
+
+test "any other hint is refused by name, and nothing is saved" with scenarios {
+  with_tool(() => {
+    hint = each("3", "0", "-1", "1.5", "one", "")
+    result = run_command("--level hard --seed 77 out --hint {hint}")
+    expect result.exit_code == 2 and result.stdout == "" and result.stderr.contains("--hint")
+    expect read_file("out/hard-77-hint{hint}-sheet.svg") is none
+    expect read_file("out/hard-77-sheet.svg") is none and read_file("out/hard-77-key.svg") is none
   })
 }
 
@@ -266,11 +345,12 @@ test "a class's file that can't be read is reported" with scenarios {
   })
 }
 
-test "--mark is refused with a folder, level, seed or paper, even the default" with scenarios {
+test "--mark is refused with a folder, level, seed, paper or hint, even the default"
+    with scenarios {
   with_tool(() => {
     write_file("class.txt", "Puzzle 25, easy\nAna: T 4 F 5, K 6 C 8\n")
-    result =
-      run_command("--mark class.txt {each("out", "--level medium", "--seed 25", "--paper a4")}")
+    extra = each("out", "--level medium", "--seed 25", "--paper a4", "--hint 1", "--hint 2")
+    result = run_command("--mark class.txt {extra}")
     expect result.exit_code == 2 and result.stdout == "" and result.stderr.contains("--mark")
   })
 }

@@ -1,7 +1,9 @@
-// The pupil's page. It isn't given the answer, and package.stet keeps the solver from it.
+// The pupil's page. It's given none of the answer but a head start, if there is one, and
+// package.stet keeps the solver from it.
 import markup
 import ./chart_picture
 import ./charts { Chart }
+import ./delivery { Leg }
 import ./geometry { Point }
 import ./levels { Level }
 import ./puzzles
@@ -28,7 +30,14 @@ table filling(level: Level) -> Filling {
   :hard   => :first_voyages(1)
 }
 
-pub fn draw(chart: Chart, fleet: [Ship], level: Level, edition: Str, paper: Paper) -> Text {
+pub fn draw(
+  chart: Chart,
+  fleet: [Ship],
+  head_start: [Leg],
+  level: Level,
+  edition: Str,
+  paper: Paper,
+) -> Text {
   // Letter is shorter and the chart can't shrink, so the rows below it do.
   (timetables_height, answer_height) = match paper {
     :a4 => (384.0, 25.0)
@@ -52,7 +61,11 @@ pub fn draw(chart: Chart, fleet: [Ship], level: Level, edition: Str, paper: Pape
     timetables.draw(chart, fleet, level.last_day, filling(level), area),
     svg.heading(route_y, "Your route"),
     blank("The letter gets home on day", 556.0, route_y, 182.0, 62.0),
-    answer_boxes(route_y + 12.0, answer_height),
+    answer_boxes(
+      route_y + 12.0,
+      answer_height,
+      head_start.map(leg => column_for(chart, fleet, leg)),
+    ),
   ])
 }
 
@@ -71,15 +84,20 @@ fn blank(label: Str, x: F64, y: F64, indent: F64, length: F64) -> Html {
   "{svg.text(x, y, label, Font { is_bold: true })}{svg.line(from, Point { ..from, x: from.x + length }, svg.ink)}"
 }
 
-fn answer_boxes(top: F64, height: F64) -> Html {
+// A leg's words, from the top of its column down.
+fn column_for(chart: Chart, fleet: [Ship], leg: Leg) -> [Text; 4] {
+  [fleet[leg.ship].name, "{leg.collected.day}", chart.name(leg.dropped.island), "{leg.dropped.day}"]
+}
+
+// The first columns are filled in with these words, and the rest are left for the pupil.
+fn answer_boxes(top: F64, height: F64, filled: [[Text; 4]]) -> Html {
   label_width = 110.0
   width = (content_width - label_width) / F64(answer_columns)
   var parts = List<Html>()
   for row, label in ["Ship", "Collects on day", "Drops it off at", "on day"] {
     y = top + F64(row) * height
-    parts.push(svg.text(margin + label_width - 8.0, y + height / 2.0 + 4.5, label, Font {
-      anchor: :end,
-    }))
+    baseline = y + height / 2.0 + 4.5
+    parts.push(svg.text(margin + label_width - 8.0, baseline, label, Font { anchor: :end }))
 
     for column in 0..answer_columns {
       x = margin + label_width + F64(column) * width
@@ -89,6 +107,10 @@ fn answer_boxes(top: F64, height: F64) -> Html {
           size: 9.0,
           color: svg.faint_ink,
         }))
+      }
+
+      if filled.get(column) is some(words) {
+        parts.push(svg.text(x + width / 2.0, baseline, words[row], Font { anchor: :middle }))
       }
     }
   }

@@ -4,6 +4,7 @@ set -eu
 
 "$PROGRAM" --help | grep -q -- --level
 "$PROGRAM" --help | grep -q -- '--mark FILE'
+"$PROGRAM" --help | grep -q -- '--hint N'
 
 # A puzzle with a random seed can be made again from the seed in its name.
 "$PROGRAM" first > saved
