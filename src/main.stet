@@ -7,6 +7,7 @@ import ./hints { Hint }
 import ./key
 import ./levels { Level }
 import ./maker { Seed }
+import ./puzzles { Puzzle }
 import ./report
 import ./sheet
 import ./svg { Paper }
@@ -39,10 +40,22 @@ Options is cli.Cli {
 // A seed that's chosen for the user is short enough to copy from the foot of the page.
 const random_seeds = 1_000_000
 
-fn save_puzzle(folder: Path, level: Level, seed: Seed, paper: Paper, hint: Hint?) {
-  puzzle = maker.make(level, seed)
+// If no seed is given, it draws one whose answer is long enough for all of the hint to be shown.
+fn choose_puzzle(level: Level, given: Seed?, hint: Hint?) -> (Seed, Puzzle) {
+  loop {
+    seed = given else Random.below(random_seeds)
+    puzzle = maker.make(level, seed)
+    is_too_short = hint is some(legs) and puzzle.answer.size <= legs
+    if given is not none or not is_too_short { return (seed, puzzle) }
+  }
+}
+
+fn save_puzzle(folder: Path, options: Options) {
+  level = options.level else :medium
+  paper = options.paper else :a4
+  (seed, puzzle) = choose_puzzle(level, options.seed, options.hint)
   edition = Edition { level, seed }.foot()
-  (sheet_name, head_start) = match hint {
+  (sheet_name, head_start) = match options.hint {
     some(legs) => ("hint{legs}-sheet", hints.head_start(puzzle, legs))
     none => ("sheet", [])
   }
@@ -58,7 +71,7 @@ fn save_puzzle(folder: Path, level: Level, seed: Seed, paper: Paper, hint: Hint?
     Console.print(name)
   }
 
-  if hint is some(legs) and head_start.size < legs {
+  if options.hint is some(legs) and head_start.size < legs {
     io.print_error("letters: only the first leg is filled in, since two would be the whole answer")
   }
 }
@@ -82,16 +95,7 @@ fn main() -> u8 {
 
   folder =
     options.folder else return cli.report(cli.invalid("letters", "FOLDER or --mark is needed"))
-  seed = options.seed else Random.below(random_seeds)
-  save_puzzle(
-    folder.path(),
-    options.level else :medium,
-    seed,
-    options.paper else :a4,
-    options.hint,
-  ) catch e {
-    return io.report(1, "letters: {e}")
-  }
+  save_puzzle(folder.path(), options) catch e { return io.report(1, "letters: {e}") }
 
   0
 }

@@ -167,6 +167,13 @@ test "a hint that would be the whole answer stops a leg short, and says so" with
   })
 }
 
+test "a seed that's drawn is only passed over if its answer is too short for the hint" {
+  (hint, chosen) = each<(Hint?, Seed)>((none, 25), (1, 25), (2, 4))
+  for seed in [25, 7, 4] { Random.below.answer_next(seed) }  // Their answers have 2, 2 and 3 legs.
+  (seed, puzzle) = choose_puzzle(:easy, none, hint)
+  expect seed == chosen and puzzle.fleet == maker.make(:easy, chosen).fleet
+}
+
 test "any other hint is refused by name, and nothing is saved" with scenarios {
   with_tool(() => {
     hint = each("3", "0", "-1", "1.5", "one", "")

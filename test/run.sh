@@ -16,5 +16,14 @@ diff -r first again
 for run in 1 2 3; do "$PROGRAM" --level easy new; done > saved
 [ "$(sort -u saved | wc -l)" -gt 2 ]
 
+# So can a hinted one, and its answer is never too short for the hint, which would be reported.
+for run in 1 2 3 4 5 6; do
+  "$PROGRAM" --level easy --hint 2 hinted > saved 2>> errors
+  seed=$(sed -n 's/^easy-\([0-9]*\)-hint2-sheet.svg$/\1/p' saved)
+  "$PROGRAM" --level easy --seed "$seed" --hint 2 hinted-again > /dev/null
+done
+diff -r hinted hinted-again
+[ ! -s errors ]
+
 "$PROGRAM" --level hard --seed 9223372036854775807 . > /dev/null
 grep -q '</svg>' hard-9223372036854775807-sheet.svg
