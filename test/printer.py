@@ -16,6 +16,9 @@ from pupil import HARD_CASES, LEVELS, PAPERS, save
 MEASURE_WORDS = Path(__file__).with_name("words.js").read_text()
 EDGE = 6  # In millimetres, like every box here.
 
+# These are also printed with --hint 2. The easy one's hint has the longest island's name.
+HINTED = [("medium", 599), ("hard", 77), ("easy", 338)]
+
 
 def print_to_pdf(tab, paper, **settings):
     width, height = (side / 25.4 for side in PAPERS[paper])
@@ -63,6 +66,12 @@ def check_words(paper, lines, frames):
         assert line["points"] >= (7 if line["in_diary"] else 5), f"tiny type: {words}"
 
 
+def check_page(tab, name, paper):
+    tab.open(name)
+    check_words(paper, **tab.evaluate(MEASURE_WORDS))
+    check_printing(tab, paper)
+
+
 if __name__ == "__main__":
     if not chromium.COMMAND:
         Path(os.environ["SKIP_FILE"]).write_text("it needs Chromium")
@@ -73,6 +82,8 @@ if __name__ == "__main__":
         for level, seed in HARD_CASES + [(level, seed) for level in LEVELS for seed in seeds]:
             for paper in PAPERS:
                 for name in save(level, seed, paper):
-                    tab.open(name)
-                    check_words(paper, **tab.evaluate(MEASURE_WORDS))
-                    check_printing(tab, paper)
+                    check_page(tab, name, paper)
+        for level, seed in HINTED:
+            for paper in PAPERS:
+                sheet, _ = save(level, seed, paper, hint=2)
+                check_page(tab, sheet, paper)

@@ -392,19 +392,21 @@ def check_notes(sheet, key, journey):
         assert f"gets there on day {arrival} at the earliest" in ending
 
 
-def save(level, seed, paper):
+def save(level, seed, paper, hint=None):
     """Runs the program, and returns the names of the sheet and the key. A4 is the default."""
     print(level, seed, paper, flush=True)
     options = ["--level", level, "--seed", str(seed)]
     options += [] if paper == "a4" else ["--paper", paper]
+    options += ["--hint", str(hint)] if hint else []
     names = subprocess.check_output([os.environ["PROGRAM"], *options, "."], text=True).split()
-    assert names == [f"{level}-{seed}-sheet.svg", f"{level}-{seed}-key.svg"]
+    sheet = f"hint{hint}-sheet" if hint else "sheet"
+    assert names == [f"{level}-{seed}-{sheet}.svg", f"{level}-{seed}-key.svg"]
     return names
 
 
-def make(level, seed, paper):
+def make(level, seed, paper, hint=None):
     """Returns the sheet's page and the key's."""
-    return [ElementTree.parse(name).getroot() for name in save(level, seed, paper)]
+    return [ElementTree.parse(name).getroot() for name in save(level, seed, paper, hint)]
 
 
 def check_puzzle(name, seed, paper):
