@@ -56,6 +56,15 @@ pub proof fn relays_run_in_order(fleet: [Ship], posted: Call, legs: [Leg]) {
   if legs.size > 0 { relays_run_in_order(fleet, posted, legs[..legs.size - 1]) }
 }
 
+pub proof fn relays_can_stop_early(fleet: [Ship], posted: Call, legs: [Leg], count: Int) {
+  require is_relay(fleet, posted, legs), 0 <= count <= legs.size
+  claim is_relay(fleet, posted, legs[..count])
+
+  if count < legs.size {
+    relays_can_stop_early(fleet, posted, legs[..legs.size - 1], count)
+  }
+}
+
 // Returns a route that gets the letter home as early as possible, if any does by the last day.
 pub fn quickest(fleet: [Ship], errand: Errand) -> Route? {
   require errand.posted.island != errand.home

@@ -42,6 +42,9 @@ const random_seeds = 1_000_000
 
 // If no seed is given, it draws one whose answer is long enough for all of the hint to be shown.
 fn choose_puzzle(level: Level, given: Seed?, hint: Hint?) -> (Seed, Puzzle) {
+  claim if given is some(seed) { result.0 == seed }
+  claim if given is none and hint is some(legs) { legs < result.1.answer.size }
+
   loop {
     seed = given else Random.below(random_seeds)
     puzzle = maker.make(level, seed)

@@ -188,15 +188,6 @@ pub proof fn the_key_is_marked_right(puzzle: Puzzle, columns: [Column]) {
 
   delivery.relays_run_in_order(puzzle.fleet, posting(puzzle.chart), puzzle.answer)
   prove every i in 0..columns.size { keeps_the_rules(puzzle, columns, i) } by {
-    relays_can_stop_early(puzzle.fleet, posting(puzzle.chart), puzzle.answer, i)
-  }
-}
-
-proof fn relays_can_stop_early(fleet: [Ship], posted: Call, legs: [Leg], count: Int) {
-  require is_relay(fleet, posted, legs), 0 <= count <= legs.size
-  claim is_relay(fleet, posted, legs[..count])
-
-  if count < legs.size {
-    relays_can_stop_early(fleet, posted, legs[..legs.size - 1], count)
+    delivery.relays_can_stop_early(puzzle.fleet, posting(puzzle.chart), puzzle.answer, i)
   }
 }

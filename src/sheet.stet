@@ -38,6 +38,9 @@ pub fn draw(
   edition: Str,
   paper: Paper,
 ) -> Text {
+  // No caller can have the sheet show the letter getting home.
+  proved require every leg in head_start { leg.dropped.island != chart.home }
+
   // Letter is shorter and the chart can't shrink, so the rows below it do.
   (timetables_height, answer_height) = match paper {
     :a4 => (384.0, 25.0)
