@@ -27,12 +27,26 @@ their words at least 6 mm from the edge.
 | medium | 8 | 5 | 3 | 24 | the first two |
 | hard | 9 | 6 | 4 | 28 | the first |
 
+## Giving a head start
+
+    tmp/main --seed 599 --hint 2 puzzles   # medium-599-hint2-sheet.svg and medium-599-key.svg
+
+`--hint 1` or `--hint 2` fills in that many columns of "Your route" with the key's first legs. That
+sheet is saved in place of the plain one, under its own name, so both kinds can share a folder. It
+has the same puzzle and the same foot, so one key and one heading mark both. When you mark it, type
+the filled columns along with the pupil's.
+
+A hint never fills in the whole answer. About half of the easy answers have only two legs, and if
+your seed makes one of those, `--hint 2` fills in just the first and tells you so. With no seed, it
+picks a puzzle that has a third.
+
 ## Marking a class
 
     tmp/main --mark class.txt
 
-This prints a report and saves nothing. It takes no folder, level, seed or paper. The file has a
-heading, copied from the sheet's foot, and then a line for each pupil. It may have several headings.
+This prints a report and saves nothing. It takes no folder, level, seed, paper or hint. The file has
+a heading, copied from the sheet's foot, and then a line for each pupil. It may have several
+headings.
 
     Puzzle 1290, hard
     Ana: Otter 3 Iguana Head 5, Thistle 7 Bramble 11, K 16 G 18, W 20 C 24
@@ -106,8 +120,16 @@ These are proved of marking, once a route's legs have been read (src/marking.ste
 
 It's also proved that marking does nothing to files but read them (src/main.stet).
 
-The code that draws the sheet isn't given the answer, and the limits in package.stet stop the build
-if it calls the solver.
+These are proved of hints. Putting the legs into words and boxes is only tested.
+
+- The legs that are chosen are exactly how the answer begins. There are as many as were asked for,
+  or all but the last if the answer has no more than that (src/hints.stet).
+- No leg that's given to the sheet ends at home (src/sheet.stet).
+- A seed that you give is never passed over. With no seed, the puzzle that's chosen has an answer
+  that's longer than the hint (src/main.stet).
+
+The code that draws the sheet is given none of the answer but those legs, and the limits in
+package.stet stop the build if it calls the solver.
 
 ## What's only tested
 
@@ -125,8 +147,14 @@ it shows:
   that each line of prose begins on the page and clear of them.
 - That the tempting ship can get the letter home, and that the key says truly how late.
 
-test/printer.py opens 12 puzzles' pages in Chromium, on both papers. It's skipped, with a message,
-where there's no Chromium. It shows:
+test/hinted.py solves 26 puzzles from their plain sheets, and makes each with both hints, on both
+papers. It shows:
+
+- That each filled box has the right ship, day or island, in the timetables' type.
+- That the rest of the sheet, and all of the key, are just as they are without a hint.
+
+test/printer.py opens 12 puzzles' pages and 3 hinted sheets in Chromium, on both papers. It's
+skipped, with a message, where there's no Chromium. It shows:
 
 - That each page prints on one sheet, at full size.
 - That every word is at least 6 mm from the paper's edge, fits its own box, and runs into no other
