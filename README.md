@@ -93,26 +93,29 @@ that any puzzle that it returns meets these standards (src/maker.stet and src/st
   src/levels.stet gives its level. The sheet has more answer columns than any answer needs.
 - Every ship has a different cycle, and every island has a ship.
 - The answer uses no ship twice, and boards some ship on its second or a later voyage.
-- In a medium or hard puzzle, another ship calls on the very day of a drop on the way.
+- In a medium or hard puzzle, one drop on the way is at an island where another ship calls that very
+  day.
 - A ship other than the answer's first leaves the start for an island at least 15 mm nearer to home,
   no more than two days after the answer's first ship does.
 
-Two proofs are about what goes on the pages. Both stop before it's put into words and drawn.
+These are proved of the timetables and of the key's diary. Putting them into words and drawing them
+are only tested. So are using the level's last day, and which days the sheet leaves blank.
 
-- A timetable's rows hold every call that its ship makes up to the day that it's given, and no call
-  that it doesn't make (src/timetables.stet).
+- A timetable has every call that its ship makes up to the last day, and no call that it doesn't
+  make (src/timetables.stet).
 - The diary has the right event for each day from the posting to the arrival: which barrel the
   letter waits in, which ship collects it, carries it or drops it off, and where (src/diary.stet).
 
 It's also proved that the size chosen for a diary entry is at least 7 points (src/key.stet). That
 it's drawn at that size, with all its words and inside its row, is only tested.
 
-These are proved of marking, once a route's legs have been read (src/marking.stet):
+These are proved of marking (src/marking.stet). Reading the class's file, finding the puzzle for a
+heading and wording the report are only tested.
 
 - A route is broken exactly when it breaks a rule, and in the first leg that does.
 - Any other route is right exactly when it's the key's delivery, with or without its stops aboard.
   The key's own legs are never marked anything else.
-- A late route ends at home, that many days after the key's, and its losses add up to those days.
+- A route that's late by N days gets home N days after the key's, and its losses add up to N.
   An unfinished one ends at the island that's named, which isn't home.
 - The earliest arrival that's found from a barrel, or from aboard a ship, can be made and can't be
   beaten (src/arrivals.stet). That one is always found, and that each loss is put down to the right
@@ -120,16 +123,18 @@ These are proved of marking, once a route's legs have been read (src/marking.ste
 
 It's also proved that marking does nothing to files but read them (src/main.stet).
 
-These are proved of hints. Putting the legs into words and boxes is only tested.
+These are proved of hints. That the chosen legs reach the sheet, in the right words and boxes, is
+only tested.
 
 - The legs that are chosen are exactly how the answer begins. There are as many as were asked for,
   or all but the last if the answer has no more than that (src/hints.stet).
 - No leg that's given to the sheet ends at home (src/sheet.stet).
-- A seed that you give is never passed over. With no seed, the puzzle that's chosen has an answer
-  that's longer than the hint (src/main.stet).
+- A seed that you give is never swapped for another number (src/main.stet). That it makes the same
+  puzzle with a hint as without is only tested.
+- With no seed, the puzzle that's chosen has an answer that's longer than the hint (src/main.stet).
 
-The code that draws the sheet is given none of the answer but those legs, and the limits in
-package.stet stop the build if it calls the solver.
+The limits in package.stet also stop the build if the code that draws the sheet calls the solver.
+That the sheet shows nothing of the answer but the hint is only tested.
 
 ## What's only tested
 
