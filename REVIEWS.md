@@ -47,3 +47,48 @@ No bug found.
   as the file, and a report fed back in.
 - **Saving.** Odd and repeated options, a linked folder, a link or a folder in the key's place, a file
   in the folder's place, and eight runs at once into one folder.
+
+## 2027-01-09, at ed6014f
+
+No bug found. This review looked where the one above didn't, and its three cases are still open.
+
+### For the owner to decide
+
+1. **A heading with its first pupil on the same line is read as one pupil's name.** It's another way
+   into case 1 above, and refusing only names that read as whole headings wouldn't catch it.
+
+       Puzzle 25, easy
+       Ana: T 4 F 5
+       Puzzle 56, easy Bo: L 4 I 7, T 12 G 15
+
+   Bo's route is puzzle 56's answer. The exit code is 0, and the report has
+   `Puzzle 56, easy Bo: broken in leg 1.` Should a name that begins with a heading be refused?
+2. **A report that can't be written exits 101, which NOTES.md doesn't list.** With
+   `--mark class.txt > /dev/full`, it says `The program couldn't write its standard output.` A page
+   that meets a full disk exits 1. Nothing is lost without warning.
+
+### What I tried
+
+- **Every seed from 0 to 9,999, at each level.** All 30,000 puzzles were solved from their sheets by
+  test/pupil.py's checks, and matched their keys. No two have the same chart, and the slowest took
+  1.5 seconds. Only easy 2687's key says that the letter "still isn't there", and that's true.
+- **Lines over words.** In those charts, no track crosses another's boat's initial or arrowhead, the
+  words on a banner, or the frame. The nearest to an initial is in easy 3483, about 2 mm from its
+  middle.
+- **The widest words.** Chromium measured all 63,116 different diary lines and 902 lines of notes, and
+  all fit. The tightest is in medium 3077, with 1 mm to spare. All 288 islands' names fit their
+  coasts, in Liberation Serif and in DejaVu Serif. There's still no Georgia here.
+- **The 20 tightest puzzles** from those searches passed test/printer.py's checks, with `--hint 2`,
+  on both papers. I looked at one sheet and one key.
+- **Older versions.** I built two, and compared 2,100 puzzles. Their islands and timetables are the
+  same as at ea3fe50, the first version. Their A4 pages are the same, byte for byte, as at 3d007ac,
+  before hints.
+- **The key against the marking.** In those 2,100, the day that the key gives for the tempting ship
+  agrees with the loss that `--mark` reports for taking it.
+- **Large classes.** 30 routes of 155 legs take 1 second, 3,000 copies of one heading and route take
+  2, and 300 pupils with a hard puzzle each take 23.
+- **Odd files.** Two joined with no line break, other kinds of line break, quoted lines, names like
+  `Smith, Ana` and `Puzzle 25`, signs and wide digits, a NUL, too large a seed, and links to the file.
+- **Saving.** A full disk, and a kill, as each page replaced an older one. No page was cut short, and
+  the next run removed the hidden file that a kill left. Also folder names that are empty, aren't
+  UTF-8, begin with a dash or go through `..`, and seeds that differ only in their high or low bits.
