@@ -324,6 +324,74 @@ test "several puzzles share one tally, however loosely they're typed" with scena
   )
 }
 
+test "a heading may end in a colon" with scenarios {
+  expect_report(
+    "Puzzle 25, easy\nAna: T 4 F 5, K 6 C 8\nPuzzle 56, easy:\nBo: L 4 I 7, T 12 G 15\n",
+    """
+      Puzzle 25, easy: home on day 8.
+      Ana: right.
+      Puzzle 56, easy: home on day 15.
+      Bo: right.
+      2 marked: 2 right, 0 late, 0 unfinished, 0 broken.
+      """,
+  )
+}
+
+test "a loosely typed heading with a colon is told from a pupil with no legs" with scenarios {
+  expect_report(
+    "  puzzle 25 , EASY : \r\nAna: T 4 F 5, K 6 C 8\r\nEli:\r\n"
+      + "Puzzle 1290, hard:\r\nBen: N 1 D 4, T 13 B 20, K 21 G 23, W 30 C 34\r\nEli:\r\n",
+    """
+      Puzzle 25, easy: home on day 8.
+      Ana: right.
+      Eli: unfinished at Dolphin Rock.
+      Puzzle 1290, hard: home on day 24.
+      Ben: late by 10 days.
+        Taking Nightjar on day 1 loses 10 days.
+      Eli: unfinished at Eider Reef.
+      4 marked: 1 right, 1 late, 2 unfinished, 0 broken.
+      """,
+  )
+}
+
+test "any other line that begins with the word Puzzle stops the marking" with scenarios {
+  (lines, number) = each(
+    ("Puzzle 56, easy Bo: L 4 I 7, T 12 G 15\n", 3),
+    ("Puzzle 56 easy:\nBo: L 4 I 7, T 12 G 15\n", 3),
+    ("Puzzle 56:\nBo: L 4 I 7, T 12 G 15\n", 3),
+    ("\n  PUZZLE56:\nBo: L 4 I 7, T 12 G 15\n", 4),
+  )
+  with_tool(() => {
+    write_file("class.txt", "Puzzle 25, easy\nAna: T 4 F 5, K 6 C 8\n{lines}")
+    expect run_command("--mark class.txt") == CommandResult {
+      exit_code: 1,
+      stderr: "letters: line {number}: expected a heading like \"Puzzle 25, easy\" on its own line,"
+        + " since a name can't begin with the word \"Puzzle\"\n",
+    }
+  })
+}
+
+test "a name that doesn't begin with the word Puzzle is a pupil's" with scenarios {
+  expect_report(
+    """
+      Puzzle 25, easy
+      Puzzler: T 4 F 5, K 6 C 8
+      Smith, Ana: T 4 F 5
+      12:
+      Ana Puzzle 2: T 4 F 5, K 6 C 13
+      """,
+    """
+      Puzzle 25, easy: home on day 8.
+      Puzzler: right.
+      Smith, Ana: unfinished at Fern Cay.
+      12: unfinished at Dolphin Rock.
+      Ana Puzzle 2: late by 5 days.
+        Getting off at Cockle Sands on day 13 loses 5 days.
+      4 marked: 1 right, 1 late, 2 unfinished, 0 broken.
+      """,
+  )
+}
+
 test "an empty file still has a tally" with scenarios {
   expect_report("", "0 marked: 0 right, 0 late, 0 unfinished, 0 broken.")
 }
