@@ -14,7 +14,15 @@ pub data Edition { level: Level, seed: Seed }
 // This is at the foot of each page, and is copied from there as a heading.
 pub fn Edition.foot(self) -> Text { "Puzzle {@seed}, {@level.name}" }
 
-pub data Pupil { name: Text, columns: List<Column> }
+// A heading that was taken for a name would have the pupils under it marked on the wrong puzzle.
+pub type Name = Text where not begins_like_heading(it)
+
+fn begins_like_heading(text: Str) -> Bool {
+  (first_word, _) = unicode.split_prefix_where(text, c => unicode.is_letter(c))
+  first_word.equals_no_case_ascii("Puzzle")
+}
+
+pub data Pupil { name: Name, columns: List<Column> }
 
 // A heading, and the lines under it.
 pub data Section { edition: Edition, puzzle: Puzzle, pupils: List<Pupil> }

@@ -68,6 +68,35 @@ test "a line that's nearly a heading fits neither form" {
     == [`line 1: expected a heading like "Puzzle 25, easy" or a route like "Ana: T 4 F 5"`]
 }
 
+test "however a heading is typed, the pupil under it gets that puzzle or nobody is marked" {
+  word = each("Puzzle", "\u{a0}\tpUZZLE")
+  gap = each(" ", "", "\u{a0} ")
+  seed = each("56", "-56")
+  comma = each(",", " , ", " ", ":")
+  level = each("Hard", "", "hrad")
+  end = each("", ":", " :\u{a0}", "::", ": :", ":.", " Cy:", " Cy: W 3 C 5", ": W 3 C 5")
+  text = "Puzzle 1, easy\nAna:\n{word}{gap}{seed}{comma}{level}{end}\nBo: W 3 C 5"
+
+  if gap != ""
+      and seed == "56"
+      and comma.has(',')
+      and level == "Hard"
+      and end is "" | ":" | " :\u{a0}" {
+    sections = read(text, any_puzzle)
+    expect sections.map(section => section.edition.foot()) == ["Puzzle 1, easy", "Puzzle 56, hard"]
+    expect sections.map(section => section.pupils.map(pupil => pupil.name).join(" "))
+      == ["Ana", "Bo"]
+  } else {
+    expect complaints(text) is [only]
+      and only.starts_with(`line 3: expected a heading like "Puzzle 25, easy"`)
+  }
+}
+
+test "a name can begin with Puzzle only if a letter comes next" (drawn: Char) {
+  next = each(drawn, 'r', 'é', '李', '_', '’')
+  expect complaints("Puzzle 1, easy\nPuzzle{next}: W 3 C 5").is_empty() == unicode.is_letter(next)
+}
+
 test "every bad line is reported by its number, with what's wrong" {
   text = """
     Ana: W 3 C 5
