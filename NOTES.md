@@ -25,6 +25,7 @@
 14. What a hint fills in is exactly how the key's delivery begins.
 15. A hinted sheet has the same puzzle as the plain one, so one key and one heading mark both.
 16. Without `--hint`, no page shows any sign of hints.
+17. A line that begins with the word `Puzzle` is a heading or a bad line, and never a pupil.
 
 ## Other rules
 - The letter is posted on day 0, and the ships sail from day 1.
@@ -71,6 +72,8 @@
   by staying aboard are put down to the drop that follows.
 - A loss is measured against the earliest arrival that's still possible, even one after day 999.
   Numbers in the report have no commas.
+- A line begins with the word `Puzzle` if, after any spaces, it has that in any capitals, and no
+  letter of any alphabet straight after it. So `PUZZLE56:` is a bad line, and `Puzzler:` is a pupil.
 - A pupil's name is all that comes before the line's first colon, and can't be blank. It's printed
   with its own capitals and single spaces. Two pupils may have the same name.
 - A day over 999, or a comma with no leg on one side, makes a line bad. Each bad line is reported

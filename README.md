@@ -46,7 +46,7 @@ picks a puzzle that has a third.
 
 This prints a report and saves nothing. It takes no folder, level, seed, paper or hint. The file has
 a heading, copied from the sheet's foot, and then a line for each pupil. It may have several
-headings.
+headings, and a heading may end in one colon.
 
     Puzzle 1290, hard
     Ana: Otter 3 Iguana Head 5, Thistle 7 Bramble 11, K 16 G 18, W 20 C 24
@@ -72,6 +72,12 @@ A route is followed as far as its first mistake, which makes it *broken*. One wi
 by which it puts back the earliest arrival that's still possible.
 
 If a line can't be understood, nobody is marked, and each such line is listed with what's wrong.
+That goes for any line that begins with the word `Puzzle` and isn't a heading, so no pupil's name
+can begin with that word.
+
+A heading with a colon, in which `Puzzle` itself is misspelt, can't be told from a pupil with no
+legs. So `Puzle 56, easy:` is marked as a pupil, and those under it are marked against the puzzle
+above. Check that the report has a "home on day" line for each of your headings.
 
 ## What's proved
 
@@ -176,7 +182,8 @@ in its own way from the printed sheets, and compares the whole report. It shows:
 
 These are only tested too:
 
-- Which lines of a class's file are refused, and what's said about them.
+- Which lines of a class's file are refused, and what's said about them. That no pupil's name begins
+  with the word `Puzzle` is checked on every line, by the name's type (src/class_file.stet).
 - That no arrowhead touches another, or another track's line, on charts that are made to be crowded.
 - That a diary entry fits its row however many ships it names, and that the longest diary has room
   for three entries of two lines in each column. None of 19,500 puzzles had more than one.

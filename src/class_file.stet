@@ -31,6 +31,7 @@ pub type Problem =
   | neither_form
   | no_heading
   | no_name
+  | heading_as_name
   | bad_leg(leg_number: Int)
   | bad_day(Text)
   | unknown_ship(Edition, Text)
@@ -44,6 +45,8 @@ pub fn BadLine.describe(self) -> Text {
     :neither_form => `expected a heading like "Puzzle 25, easy" or a route like "Ana: T 4 F 5"`
     :no_heading => `a route needs a heading like "Puzzle 25, easy" above it`
     :no_name => "there's no name before the colon"
+    :heading_as_name => `expected a heading like "Puzzle 25, easy" on its own line,`
+      + ` since a name can't begin with the word "Puzzle"`
     :bad_leg(number) => "leg {number} should be a ship, a day, an island and a day"
     :bad_day(typed) => "\"{typed}\" isn't a day from 0 to {last_day}"
     :unknown_ship(edition, typed) => "there's no ship \"{typed}\" in {edition.foot()}"
@@ -73,7 +76,7 @@ pub fn read(text: Str, make: fn(Edition) -> Puzzle) -> List<Section> {
 }
 
 fn read_heading(line: Str) -> Edition? {
-  (before, after) = line.cut(',')
+  (before, after) = unicode.trim(line).trim_suffix(":").cut(',')
   [word, number] = unicode.words(before) else return none
   if not word.equals_no_case_ascii("Puzzle") { return none }
   level = try Level.from_name(unicode.trim(try after).lower_ascii())
@@ -82,7 +85,7 @@ fn read_heading(line: Str) -> Edition? {
 
 fn add_pupil(edit sections: List<Section>, line: Str) {
   (before, some(route)) = line.cut(':') else fail Problem.neither_form
-  name = unicode.words(before).join(" ")
+  name = Name.of(unicode.words(before).join(" ")) else fail Problem.heading_as_name
   if name.is_empty() { fail Problem.no_name }
   edit section = sections.last() else fail Problem.no_heading
   var columns = List<Column>()

@@ -47,8 +47,8 @@ test "spaces, blank lines, a byte-order mark and Windows line endings make no di
   expect read(text, any_puzzle)[0].pupils == pupils_in("Zoë de la Cruz: W 3 C 5\nEli:")
 }
 
-test "a name may have a comma, or look like a heading" {
-  name = each("Cruz, Zoë", "Puzzle 1, easy")
+test "a name may have a comma, or look like a misspelt heading" {
+  name = each("Cruz, Zoë", "Puzle 1, easy")
   expect pupils_in("{name}:") == [Pupil { name, columns: [] }]
 }
 
