@@ -392,6 +392,35 @@ test "a name that doesn't begin with the word Puzzle is a pupil's" with scenario
   )
 }
 
+test "two files that each begin with a byte-order mark can be joined" with scenarios {
+  expect_report(
+    "\u{feff}Puzzle 25, easy\r\nAna: T 4 F 5, K 6 C 8\r\n"
+      + "\u{feff}Puzzle 56, easy\r\nBo: L 4 I 7, T 12 G 15\r\n",
+    """
+      Puzzle 25, easy: home on day 8.
+      Ana: right.
+      Puzzle 56, easy: home on day 15.
+      Bo: right.
+      2 marked: 2 right, 0 late, 0 unfinished, 0 broken.
+      """,
+  )
+}
+
+test "byte-order marks may come before a name, in a route, alone or in pairs" with scenarios {
+  expect_report(
+    "\u{feff}Puzzle 25, easy\nAna: T 4 F 5, K 6 C 8\n\u{feff}Cy: T 4 F 5,\u{feff} K 6 C 8\n"
+      + "\u{feff}\n\u{feff}\u{feff}Puzzle 56, easy:\nBo: L 4 I 7, T 12 G 15\n\u{feff}",
+    """
+      Puzzle 25, easy: home on day 8.
+      Ana: right.
+      Cy: right.
+      Puzzle 56, easy: home on day 15.
+      Bo: right.
+      3 marked: 3 right, 0 late, 0 unfinished, 0 broken.
+      """,
+  )
+}
+
 test "an empty file still has a tally" with scenarios {
   expect_report("", "0 marked: 0 right, 0 late, 0 unfinished, 0 broken.")
 }
