@@ -47,6 +47,38 @@ test "spaces, blank lines, a byte-order mark and Windows line endings make no di
   expect read(text, any_puzzle)[0].pupils == pupils_in("Zoë de la Cruz: W 3 C 5\nEli:")
 }
 
+// Returns the sections that are read, or else what's said about the bad lines.
+fn outcome(text: Str) -> (List<(Edition, List<Pupil>)>, List<Text>) {
+  sections = read(text, any_puzzle) catch _ { return ([], complaints(text)) }
+  (sections.map(section => (section.edition, section.pupils)), [])
+}
+
+const good_file = "Puzzle 12, easy\r\n\r\nZoë Cruz: Wren 3 Coral Isle 15, P 16 A 20\r\n"
+  + "Puzzle 2, hard:\nPuzzler:\n"
+
+const bad_file = "Ana:\nPuzzle 1, easy\n\nPuzzle 2:\n: W 3 C 5\nBo W 3\nCy: W 3 C\n"
+  + "Dee: W 3 C 1000\nEli: Wr 3 C 5\nFay: W 3 Coral Cay 5"
+
+// Returns the text with a byte-order mark at each of these places, which count its characters.
+fn with_marks(text: Str, places: [Int]) -> Text {
+  var marked = ""
+  for at, c in text.char_list() {
+    marked.add("\u{feff}".repeat(places.count(place => place == at)))
+    marked.push_char(c)
+  }
+
+  marked + "\u{feff}".repeat(places.count(place => place >= text.char_count()))
+}
+
+test "byte-order marks change nothing that's read or refused, wherever they are" (places: [u8]) {
+  expect outcome(good_file).0.size == 2 and outcome(bad_file).1.size == 8
+
+  text = each(good_file, bad_file)
+  everywhere = List.filled_by(text.char_count() + 1, at => at)
+  marks = each(places.map(place => Int(place)), everywhere, everywhere + everywhere)
+  expect outcome(with_marks(text, marks)) == outcome(text)
+}
+
 test "a name may have a comma, or look like a misspelt heading" {
   name = each("Cruz, Zoë", "Puzle 1, easy")
   expect pupils_in("{name}:") == [Pupil { name, columns: [] }]
