@@ -26,6 +26,7 @@
 15. A hinted sheet has the same puzzle as the plain one, so one key and one heading mark both.
 16. Without `--hint`, no page shows any sign of hints.
 17. A line that begins with the word `Puzzle` is a heading or a bad line, and never a pupil.
+18. Byte-order marks change nothing in a report, in a complaint or in the exit code.
 
 ## Other rules
 - The letter is posted on day 0, and the ships sail from day 1.
@@ -80,4 +81,4 @@
   once, with the first thing that's wrong with it.
 - A mistyped heading counts as no heading. The lines under it are checked against the puzzle above,
   and may be reported along with it.
-- A class's file is UTF-8, with or without a byte-order mark. Any other can't be read.
+- A class's file is UTF-8. Any other can't be read.

@@ -46,7 +46,8 @@ picks a puzzle that has a third.
 
 This prints a report and saves nothing. It takes no folder, level, seed, paper or hint. The file has
 a heading, copied from the sheet's foot, and then a line for each pupil. It may have several
-headings, and a heading may end in one colon.
+headings, and a heading may end in one colon. Byte-order marks are ignored wherever they are, so
+files that end in a line break can be joined and marked as one.
 
     Puzzle 1290, hard
     Ana: Otter 3 Iguana Head 5, Thistle 7 Bramble 11, K 16 G 18, W 20 C 24
@@ -184,6 +185,7 @@ These are only tested too:
 
 - Which lines of a class's file are refused, and what's said about them. That no pupil's name begins
   with the word `Puzzle` is checked on every line, by the name's type (src/class_file.stet).
+- That byte-order marks change nothing that's read or refused, wherever they are and however many.
 - That no arrowhead touches another, or another track's line, on charts that are made to be crowded.
 - That a diary entry fits its row however many ships it names, and that the longest diary has room
   for three entries of two lines in each column. None of 19,500 puzzles had more than one.

@@ -8,6 +8,9 @@ import ./ships { Call }
 
 const last_day = 999
 
+// Some editors begin a file with this, so files that were joined may have it anywhere.
+const byte_order_mark = "\u{feff}"
+
 // Which puzzle a page is for.
 pub data Edition { level: Level, seed: Seed }
 
@@ -59,7 +62,7 @@ pub fn read(text: Str, make: fn(Edition) -> Puzzle) -> List<Section> {
   // A puzzle is slow to make, and its heading may be copied from every pupil's sheet.
   var made = Map<Edition, Puzzle>()
   var sections = List<Section>(), bad_lines = List<BadLine>()
-  for index, line in text.lines() {
+  for index, line in text.replace(byte_order_mark, "").lines() {
     if unicode.trim(line).is_empty() { continue }
     if read_heading(line) is some(edition) {
       puzzle = made.get_or_insert_by(edition, () => make(edition))
