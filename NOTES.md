@@ -1,10 +1,5 @@
 # Notes
 
-## Open questions
-- What should `--hint 2` do where the answer has only two legs, as about half of the easy ones do?
-  Filling in both would give the answer away, against rule 6. Today it fills in just the first,
-  saves the sheet under its `hint2` name, and says so on standard error. It could refuse instead.
-
 ## Rules that must always hold
 1. The key's delivery works: every ship is where its timetable says, and a letter is collected only
    on a day after it was dropped off.
@@ -56,6 +51,8 @@
   least to the level's last day, so that neither hints at the answer.
 - A hint never fills in the answer's last leg. With no seed, the puzzle is drawn from those whose
   answers are longer than the hint, so all N columns are filled.
+- Where the answer has two legs, `--hint 2` fills in one, keeps the `hint2` name, says so on
+  standard error, and exits 0.
 - A hinted run leaves alone any plain sheet, or sheet with the other hint, that's in the folder.
 - Letter pages have the same words and file names as A4 ones, and the same size of chart.
 - Every word is at least 6 mm from the paper's edge, fits its own box, and shows against what's
@@ -64,6 +61,8 @@
 - No diary entry is under 7 points. A long one keeps all its words, and takes more than one line.
 - Files of the same name are replaced. The exit code is 2 for a wrong command line, and 1 if a file
   can't be saved or read, or a class's file has a bad line.
+- If standard output can't be written, as on a full disk, the program says so and exits 101. A pipe
+  that its reader has closed ends it quietly, with 141.
 - Each page is saved whole, the sheet first. A run that's killed, or whose output pipe is closed,
   may leave a sheet without its key. Running it again with that level and seed saves both.
 - A pupil's route is followed a collection or a drop at a time, up to its first mistake. Each is

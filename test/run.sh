@@ -27,3 +27,14 @@ diff -r hinted hinted-again
 
 "$PROGRAM" --level hard --seed 9223372036854775807 . > /dev/null
 grep -q '</svg>' hard-9223372036854775807-sheet.svg
+
+# Output that can't be written is reported, with its own exit code.
+if [ -c /dev/full ]; then
+  echo 'Puzzle 25, easy' > class.txt
+  for options in '--mark class.txt' '--level easy --seed 25 full'; do
+    code=0
+    "$PROGRAM" $options > /dev/full 2> errors || code=$?
+    [ "$code" -eq 101 ]
+    grep -q "couldn't write its standard output" errors
+  done
+fi
