@@ -48,6 +48,13 @@ test "a wrong command line is refused" with scenarios {
   })
 }
 
+test "a missing folder is asked for by name" with scenarios {
+  with_tool(() => {
+    result = run_command("--level easy")
+    expect result.exit_code == 2 and result.stdout == "" and result.stderr.contains("FOLDER")
+  })
+}
+
 test "a folder that can't be made is reported" with scenarios {
   with_tool(() => {
     expect run_command("--level easy --seed 7 notes")
@@ -388,6 +395,20 @@ test "a name that doesn't begin with the word Puzzle is a pupil's" with scenario
       Ana Puzzle 2: late by 5 days.
         Getting off at Cockle Sands on day 13 loses 5 days.
       4 marked: 1 right, 1 late, 2 unfinished, 0 broken.
+      """,
+  )
+}
+
+test "a misspelt heading with a colon is marked as a pupil" with scenarios {
+  expect_report(
+    "Puzzle 2687, easy\nAna: P 3 F 5, S 6 H 8, T 9 A 13\nBo: K 2 E 5\nPuzle 56, easy:\n",
+    """
+      Puzzle 2687, easy: home on day 13.
+      Ana: right.
+      Bo: unfinished at Eel Holm.
+        Taking Kingfisher on day 2 loses 24 days.
+      Puzle 56, easy: unfinished at Ink Head.
+      3 marked: 1 right, 0 late, 2 unfinished, 0 broken.
       """,
   )
 }
