@@ -1,7 +1,7 @@
 // Reads the routes that a teacher has typed in for a class.
 import unicode
+import ./editions { Edition }
 import ./levels { Level }
-import ./maker { Seed }
 import ./marking { Column }
 import ./puzzles { Puzzle }
 import ./ships { Call }
@@ -10,12 +10,6 @@ const last_day = 999
 
 // Some editors begin a file with this, so files that were joined may have it anywhere.
 const byte_order_mark = "\u{feff}"
-
-// Which puzzle a page is for.
-pub data Edition { level: Level, seed: Seed }
-
-// This is at the foot of each page, and is copied from there as a heading.
-pub fn Edition.foot(self) -> Text { "Puzzle {@seed}, {@level.name}" }
 
 // A heading that was taken for a name would have the pupils under it marked on the wrong puzzle.
 pub type Name = Text where not begins_like_heading(it)

@@ -3,6 +3,7 @@ import markup
 import ./chart_picture
 import ./decoys
 import ./diary { Event }
+import ./editions { Edition }
 import ./geometry { Point }
 import ./liveries
 import ./puzzles { Puzzle }
@@ -17,7 +18,7 @@ table heights_on(paper: Paper) -> (F64, F64) {
   :letter => (256.0, 330.0)
 }
 
-pub fn draw(puzzle: Puzzle, edition: Str, paper: Paper) -> Text {
+pub fn draw(puzzle: Puzzle, edition: Edition, paper: Paper) -> Text {
   Puzzle { chart, fleet, last_day, .. } = puzzle
   (diary_height, timetables_height) = heights_on(paper)
   diary_area = Box { x: margin, y: 452.0, width: content_width, height: diary_height }

@@ -2,11 +2,12 @@
 // letters --mark FILE
 import cli
 import io
-import ./class_file { Edition }
+import ./class_file
+import ./editions { Edition, Seed }
 import ./hints { Hint }
 import ./key
 import ./levels { Level }
-import ./maker { Seed }
+import ./maker
 import ./puzzles { Puzzle }
 import ./report
 import ./sheet
@@ -41,23 +42,23 @@ Options is cli.Cli {
 const random_seeds = 1_000_000
 
 // If no seed is given, it draws one whose answer is long enough for all of the hint to be shown.
-fn choose_puzzle(level: Level, given: Seed?, hint: Hint?) -> (Seed, Puzzle) {
-  claim if given is some(seed) { result.0 == seed }
+fn choose_puzzle(level: Level, given: Seed?, hint: Hint?) -> (Edition, Puzzle) {
+  claim result.0.level == level
+  claim if given is some(seed) { result.0.seed == seed }
   claim if given is none and hint is some(legs) { legs < result.1.answer.size }
 
   loop {
     seed = given else Random.below(random_seeds)
     puzzle = maker.make(level, seed)
     is_too_short = hint is some(legs) and puzzle.answer.size <= legs
-    if given is not none or not is_too_short { return (seed, puzzle) }
+    if given is not none or not is_too_short { return (Edition { level, seed }, puzzle) }
   }
 }
 
 fn save_puzzle(folder: Path, options: Options) {
   level = options.level else :medium
   paper = options.paper else :a4
-  (seed, puzzle) = choose_puzzle(level, options.seed, options.hint)
-  edition = Edition { level, seed }.foot()
+  (edition, puzzle) = choose_puzzle(level, options.seed, options.hint)
   (sheet_name, head_start) = match options.hint {
     some(legs) => ("hint{legs}-sheet", hints.head_start(puzzle, legs))
     none => ("sheet", [])
@@ -65,11 +66,11 @@ fn save_puzzle(folder: Path, options: Options) {
 
   io.make_folders(folder)
   pages = [
-    (sheet_name, sheet.draw(puzzle.chart, puzzle.fleet, head_start, level, edition, paper)),
+    (sheet_name, sheet.draw(puzzle.chart, puzzle.fleet, head_start, edition, paper)),
     ("key", key.draw(puzzle, edition, paper)),
   ]
   for (page, picture) in pages {
-    name = "{level.name}-{seed}-{page}.svg"
+    name = "{level.name}-{edition.seed}-{page}.svg"
     io.save("{folder}/{name}", picture)
     Console.print(name)
   }

@@ -12,9 +12,10 @@ test "it saves the puzzle in a new folder, and prints what it saved" with scenar
     expect run_command("--level easy --seed 7 class/monday")
       == CommandResult { stdout: "easy-7-sheet.svg\neasy-7-key.svg\n" }
     puzzle = maker.make(:easy, 7)
+    edition = Edition { level: :easy, seed: 7 }
     expect read_file("class/monday/easy-7-sheet.svg")
-      == sheet.draw(puzzle.chart, puzzle.fleet, [], :easy, "Puzzle 7, easy", :a4)
-    expect read_file("class/monday/easy-7-key.svg") == key.draw(puzzle, "Puzzle 7, easy", :a4)
+      == sheet.draw(puzzle.chart, puzzle.fleet, [], edition, :a4)
+    expect read_file("class/monday/easy-7-key.svg") == key.draw(puzzle, edition, :a4)
   })
 }
 
@@ -177,8 +178,8 @@ test "a hint that would be the whole answer stops a leg short, and says so" with
 test "a seed that's drawn is only passed over if its answer is too short for the hint" {
   (hint, chosen) = each<(Hint?, Seed)>((none, 25), (1, 25), (2, 4))
   for seed in [25, 7, 4] { Random.below.answer_next(seed) }  // Their answers have 2, 2 and 3 legs.
-  (seed, puzzle) = choose_puzzle(:easy, none, hint)
-  expect seed == chosen and puzzle.fleet == maker.make(:easy, chosen).fleet
+  (edition, puzzle) = choose_puzzle(:easy, none, hint)
+  expect edition.seed == chosen and puzzle.fleet == maker.make(:easy, chosen).fleet
 }
 
 test "any other hint is refused by name, and nothing is saved" with scenarios {

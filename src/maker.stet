@@ -4,14 +4,13 @@ import random { Rng }
 import ./charts { Chart }
 import ./decoys
 import ./delivery { Leg }
+import ./editions { Seed }
 import ./levels { Level, shortest_cycle }
 import ./names
 import ./puzzles { Puzzle }
 import ./sailings
 import ./ships { IslandId, Ship }
 import ./standards
-
-pub type Seed = Int where it >= 0
 
 type Twist = wrong_way | first_ship_leaves
 

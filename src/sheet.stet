@@ -4,6 +4,7 @@ import markup
 import ./chart_picture
 import ./charts { Chart }
 import ./delivery { Leg }
+import ./editions { Edition }
 import ./geometry { Point }
 import ./levels { Level }
 import ./puzzles
@@ -34,8 +35,7 @@ pub fn draw(
   chart: Chart,
   fleet: [Ship],
   head_start: [Leg],
-  level: Level,
-  edition: Str,
+  edition: Edition,
   paper: Paper,
 ) -> Text {
   // No caller can have the sheet show the letter getting home.
@@ -61,7 +61,7 @@ pub fn draw(
         i => svg.text(margin, 559.0 + 19.0 * F64(i), "{i + 1}. {rules[i]}"),
       ),
     ),
-    timetables.draw(chart, fleet, level.last_day, filling(level), area),
+    timetables.draw(chart, fleet, edition.level.last_day, filling(edition.level), area),
     svg.heading(route_y, "Your route"),
     blank("The letter gets home on day", 556.0, route_y, 182.0, 62.0),
     answer_boxes(

@@ -1,5 +1,6 @@
 // A page, and the few shapes that are drawn on it.
 import markup
+import ./editions { Edition }
 import ./geometry { Point }
 
 pub table Paper | width_mm: F64 | height_mm: F64 {
@@ -37,11 +38,11 @@ table print_style(paper: Paper) -> Html {
 
 // Returns a whole SVG file, with the page's edition at its foot. The body has the same width on
 // either paper, and is centered.
-pub fn page(paper: Paper, title: Str, edition: Str, body: [Html]) -> Text {
+pub fn page(paper: Paper, title: Str, edition: Edition, body: [Html]) -> Text {
   width = paper.width_mm * units_per_mm
   height = paper.height_mm * units_per_mm
   left = margin - (width - content_width) / 2.0
-  footer = text(margin + content_width, height - 28.0, edition, Font {
+  footer = text(margin + content_width, height - 28.0, edition.foot(), Font {
     size: 10.0,
     color: faint_ink,
     anchor: :end,
