@@ -24,3 +24,8 @@ pub fn head_start(puzzle: Puzzle, hint: Hint) -> List<Leg> {
 
   puzzle.answer.first_items(min(hint, puzzle.answer.size - 1))
 }
+
+// The answer is too short for the head start to have all the legs that were asked for.
+pub fn is_cut_short(puzzle: Puzzle, hint: Hint?) -> Bool {
+  hint is some(legs) and puzzle.answer.size <= legs
+}

@@ -5,12 +5,11 @@ import io
 import ./class_file
 import ./editions { Edition, Seed }
 import ./hints { Hint }
-import ./key
 import ./levels { Level }
 import ./maker
+import ./printouts { Printout }
 import ./puzzles { Puzzle }
 import ./report
-import ./sheet
 import ./svg { Paper }
 
 // Makes a timetable puzzle, and saves its sheet and its key in FOLDER as SVG files.
@@ -50,34 +49,32 @@ fn choose_puzzle(level: Level, given: Seed?, hint: Hint?) -> (Edition, Puzzle) {
   loop {
     seed = given else Random.below(random_seeds)
     puzzle = maker.make(level, seed)
-    is_too_short = hint is some(legs) and puzzle.answer.size <= legs
-    if given is not none or not is_too_short { return (Edition { level, seed }, puzzle) }
+    if given is not none or not hints.is_cut_short(puzzle, hint) {
+      return (Edition { level, seed }, puzzle)
+    }
   }
 }
 
-fn save_puzzle(folder: Path, options: Options) {
-  level = options.level else :medium
-  paper = options.paper else :a4
-  (edition, puzzle) = choose_puzzle(level, options.seed, options.hint)
-  (sheet_name, head_start) = match options.hint {
-    some(legs) => ("hint{legs}-sheet", hints.head_start(puzzle, legs))
-    none => ("sheet", [])
-  }
-
+// Prints each file's name once it's saved.
+fn save(folder: Path, pages: [Printout]) {
   io.make_folders(folder)
-  pages = [
-    (sheet_name, sheet.draw(puzzle.chart, puzzle.fleet, head_start, edition, paper)),
-    ("key", key.draw(puzzle, edition, paper)),
-  ]
-  for (page, picture) in pages {
-    name = "{level.name}-{edition.seed}-{page}.svg"
-    io.save("{folder}/{name}", picture)
-    Console.print(name)
+  for page in pages {
+    io.save("{folder}/{page.file_name}", page.picture)
+    Console.print(page.file_name)
   }
+}
 
-  if options.hint is some(legs) and head_start.size < legs {
+fn make_puzzle(folder: Path, level: Level, seed: Seed?, paper: Paper, hint: Hint?) -> u8 {
+  (edition, puzzle) = choose_puzzle(level, seed, hint)
+  sheet = printouts.of_sheet(puzzle, edition, paper, hint)
+  key = printouts.of_key(puzzle, edition, paper)
+  save(folder, [sheet, key]) catch e { return io.report(1, "letters: {e}") }
+
+  if hints.is_cut_short(puzzle, hint) {
     io.print_error("letters: only the first leg is filled in, since two would be the whole answer")
   }
+
+  0
 }
 
 fn mark_class(file: Path) -> u8 {
@@ -99,7 +96,7 @@ fn main() -> u8 {
 
   folder =
     options.folder else return cli.report(cli.invalid("letters", "FOLDER or --mark is needed"))
-  save_puzzle(folder.path(), options) catch e { return io.report(1, "letters: {e}") }
-
-  0
+  level = options.level else :medium
+  paper = options.paper else :a4
+  make_puzzle(folder.path(), level, options.seed, paper, options.hint)
 }

@@ -2,6 +2,8 @@
 import server/scenarios {
   CommandResult, check_concurrent, main_host, read_file, run_command, write_file,
 }
+import ./key
+import ./sheet
 
 fn with_tool(scene: fn()) {
   scenarios.run(main, autostart: false, files: [("notes", "not a folder")], scene)
