@@ -5,8 +5,8 @@ limits src/main.stet
   may read $--mark
   may edit $1
   // The sheet can't reach the solver by any of these ways, so it can't give the answer away.
-  only src/puzzles, src/maker, src/decoys, src/arrivals may use src/delivery.quickest
-  only src/marking may use src/arrivals.stet
+  only src/puzzles, src/maker, src/arrivals may use src/delivery.quickest
+  only src/marking, src/key may use src/arrivals.stet
   only src/maker, src/key may use src/decoys.stet
   only src/maker may use src/puzzles.Puzzle.new
   only src/main may use src/maker.stet

@@ -37,7 +37,7 @@ pub fn from_barrel(fleet: [Ship], home: IslandId, drop: Call) -> Int {
   last_day = drop.day + fleet.sum(ship => 2 * ship.cycle())
   route =
     delivery.quickest(fleet, Errand { posted: drop, home, last_day }) else panic("home is in reach")
-  route.legs[route.legs.size - 1].dropped.day
+  delivery.arrival_day(route.legs)
 }
 
 // The letter is aboard this ship on this day.

@@ -23,6 +23,11 @@ test "a letter that's aboard gets off at the best call, which needn't be the nex
   expect aboard_first([ship("2.01")], 3) == 5
 }
 
+test "a letter that's aboard may stay aboard or change ships" {
+  expect aboard_first([ship("01......2")], 1) == 9
+  expect aboard_first([ship("01......2"), ship(".12.")], 1) == 7
+}
+
 test "a letter that's aboard can't get off where it has just been collected until it's back" {
   expect aboard_first([ship("0.1."), ship(".02")], 1) == 9
 }

@@ -1,6 +1,6 @@
 // The ship that a pupil is tempted to take first.
 import ./charts { Chart, is_visibly_farther }
-import ./delivery { Errand, Leg }
+import ./delivery { Leg }
 import ./ships { Call, IslandId, Ship, ShipId, is_next_call }
 
 pub data Decoy { ship: ShipId, day: Int }
@@ -49,20 +49,4 @@ pub fn Decoy.is_a_real_choice(self, chart: Chart, fleet: [Ship], first_leg: Leg)
   }
 
   reached.has(chart.home)
-}
-
-// Returns the earliest day on which a letter that takes the decoy can be home, if it's in time.
-pub fn Decoy.arrival_day(self, fleet: [Ship], errand: Errand) -> Int? {
-  var days = List<Int>()
-  for day in @day + 1..=errand.last_day {
-    island = fleet[@ship].island_on(day) else continue
-    if island == errand.home {
-      days.push(day)
-    } else if delivery.quickest(fleet, Errand { ..errand, posted: Call { day, island } })
-        is some(route) {
-      days.push(route.legs[route.legs.size - 1].dropped.day)
-    }
-  }
-
-  days.min()
 }

@@ -1,18 +1,9 @@
 import ./fixtures { leg, row_of_islands, ship }
-import ./puzzles
 
 test "the decoy is the first ship toward home that isn't the answer's" {
   fleet = [ship("03...."), ship("..01.."), ship(".02..."), ship("...0.1")]
   expect find(row_of_islands(), fleet, leg(2, (0, 2), (2, 3))) == Decoy { ship: 1, day: 3 }
   expect find(row_of_islands(), fleet[..1], leg(0, (0, 1), (3, 2))) is none
-}
-
-test "a letter on the decoy may stay aboard or change ships" {
-  decoy = Decoy { ship: 0, day: 1 }
-  errand = puzzles.errand(row_of_islands(), 12)
-  expect decoy.arrival_day([ship("01......2")], errand) == 9
-  expect decoy.arrival_day([ship("01......2"), ship(".12.")], errand) == 7
-  expect decoy.arrival_day([ship("01")], errand) is none
 }
 
 test "a decoy that only leads back to the answer's ship is no real choice" {

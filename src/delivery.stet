@@ -12,6 +12,13 @@ pub data Route {
   rivals: Size,  // How many other legs could stand in for one of these, and lose no time.
 }
 
+// The day on which the last of these legs ends.
+pub fn arrival_day(legs: [Leg]) -> Int {
+  require legs.size > 0
+
+  legs[legs.size - 1].dropped.day
+}
+
 // Where and when the letter was last dropped off, after these legs.
 pub spec fn last_drop(posted: Call, legs: [Leg]) -> Call {
   if legs.last() is some(leg) { leg.dropped } else { posted }

@@ -1,5 +1,6 @@
 // The teacher's page, with the answer and the reasons for it.
 import markup
+import ./arrivals
 import ./chart_picture
 import ./decoys
 import ./diary { Event }
@@ -71,12 +72,16 @@ fn twist(puzzle: Puzzle) -> Text {
 fn trap(puzzle: Puzzle) -> Text? {
   Puzzle { chart, fleet, .. } = puzzle
   decoy = try decoys.find(chart, fleet, puzzle.answer[0])
-  ending = match decoy.arrival_day(fleet, puzzles.errand(chart, 2 * puzzle.last_day)) {
-    some(day) => "gets there on day {day} at the earliest"
-    none => "still isn't there on day {2 * puzzle.last_day}"
+  ship = fleet[decoy.ship]
+  arrival = arrivals.from_ship(fleet, chart.home, ship, decoy.day)
+  latest_to_give = 2 * puzzle.last_day
+  ending = if arrival <= latest_to_give {
+    "gets there on day {arrival} at the earliest"
+  } else {
+    "still isn't there on day {latest_to_give}"
   }
 
-  "{fleet[decoy.ship].name} sets off toward home on day {decoy.day}, but a letter that sails then {ending}."
+  "{ship.name} sets off toward home on day {decoy.day}, but a letter that sails then {ending}."
 }
 
 fn notes(puzzle: Puzzle, corner: Point) -> Html {

@@ -37,6 +37,12 @@ test "a trap's day is given if it's just twice the last day" {
     == "Lark sets off toward home on day 1, but a letter that sails then gets there on day 8 at the earliest."
 }
 
+test "a trap that leads nowhere but back to the start is still explained" {
+  fleet = [ship("01......", "Lark"), ship("..02", "Otter")]
+  expect trap(Puzzle(row_of_islands(), fleet, 4))
+    == "Lark sets off toward home on day 1, but a letter that sails then still isn't there on day 8."
+}
+
 expect wrap("one two three four", 7) == ["one two", "three", "four"]
 
 // Arial's characters, by their widths in thousandths of the type's size.

@@ -80,7 +80,7 @@ pub fn Puzzle.new(chart: Chart, fleet: [Ship], last_day: Int) -> Puzzle {
 pub fn Puzzle.arrival_day(self) -> Int {
   claim result == last_drop(posting(@chart), @answer).day
 
-  @answer[@answer.size - 1].dropped.day
+  delivery.arrival_day(@answer)
 }
 
 // The letter is posted on the day before the timetables begin, so any ship can be its first.
