@@ -6,13 +6,16 @@ import ./marking { Column }
 import ./puzzles { Puzzle }
 import ./ships { Call }
 
-const last_day = 999
+const max_typed_day = 999
 
 // Some editors begin a file with this, so files that were joined may have it anywhere.
 const byte_order_mark = "\u{feff}"
 
 // A heading that was taken for a name would have the pupils under it marked on the wrong puzzle.
-pub type Name = Text where not begins_like_heading(it)
+pub type Name = Text where not is_blank(it) and not begins_like_heading(it)
+
+// `Str.is_blank` knows only ASCII's spaces.
+fn is_blank(text: Str) -> Bool { unicode.trim(text).is_empty() }
 
 fn begins_like_heading(text: Str) -> Bool {
   (first_word, _) = unicode.split_prefix_where(text, c => unicode.is_letter(c))
@@ -23,6 +26,9 @@ pub data Pupil { name: Name, columns: List<Column> }
 
 // A heading, and the lines under it.
 pub data Section { edition: Edition, puzzle: Puzzle, pupils: List<Pupil> }
+
+// The kinds of line. A route stays as text, since only its section knows the ships and islands.
+type Line = blank | heading(Edition) | pupil(name: Name, route: Str)
 
 pub type Problem =
   | neither_form
@@ -45,7 +51,7 @@ pub fn BadLine.describe(self) -> Text {
     :heading_as_name => `expected a heading like "Puzzle 25, easy" on its own line,`
       + ` since a name can't begin with the word "Puzzle"`
     :bad_leg(number) => "leg {number} should be a ship, a day, an island and a day"
-    :bad_day(typed) => "\"{typed}\" isn't a day from 0 to {last_day}"
+    :bad_day(typed) => "\"{typed}\" isn't a day from 0 to {max_typed_day}"
     :unknown_ship(edition, typed) => "there's no ship \"{typed}\" in {edition.foot()}"
     :unknown_island(edition, typed) => "there's no island \"{typed}\" in {edition.foot()}"
   }
@@ -57,19 +63,37 @@ pub fn read(text: Str, make: fn(Edition) -> Puzzle) -> List<Section> {
   var made = Map<Edition, Puzzle>()
   var sections = List<Section>(), bad_lines = List<BadLine>()
   for index, line in text.replace(byte_order_mark, "").lines() {
-    if unicode.trim(line).is_empty() { continue }
-    if read_heading(line) is some(edition) {
-      puzzle = made.get_or_insert_by(edition, () => make(edition))
-      sections.push(Section { edition, puzzle, pupils: [] })
-    } else {
-      add_pupil(edit sections, line) catch problem {
-        bad_lines.push(BadLine { number: index + 1, problem })
+    {
+      match read_line(line) {
+        :blank => {}
+        :heading(edition) => {
+          puzzle = made.get_or_insert_by(edition, () => make(edition))
+          sections.push(Section { edition, puzzle, pupils: [] })
+        }
+        :pupil(name, route) => {
+          edit section = sections.last() else fail Problem.no_heading
+          section.pupils.push(Pupil { name, columns: section.read_route(route) })
+        }
       }
+    } catch problem {
+      bad_lines.push(BadLine { number: index + 1, problem })
     }
   }
 
   if not bad_lines.is_empty() { fail BadLines { lines: bad_lines } }
   sections
+}
+
+// Fails if the line is of no kind. That goes for a mistyped heading that still begins with the word
+// "Puzzle", which is refused as a name if it has a colon.
+fn read_line(line: Str) -> Line {
+  if is_blank(line) { return :blank }
+  if read_heading(line) is some(edition) { return :heading(edition) }
+  (before, some(route)) = line.cut(':') else fail Problem.neither_form
+  name = unicode.words(before).join(" ")
+  if is_blank(name) { fail Problem.no_name }
+  if begins_like_heading(name) { fail Problem.heading_as_name }
+  :pupil(name, route)
 }
 
 fn read_heading(line: Str) -> Edition? {
@@ -80,17 +104,11 @@ fn read_heading(line: Str) -> Edition? {
   Edition { level, seed: try number.parse_digits(10) }
 }
 
-fn add_pupil(edit sections: List<Section>, line: Str) {
-  (before, some(route)) = line.cut(':') else fail Problem.neither_form
-  name = Name.of(unicode.words(before).join(" ")) else fail Problem.heading_as_name
-  if name.is_empty() { fail Problem.no_name }
-  edit section = sections.last() else fail Problem.no_heading
+fn Section.read_route(self, route: Str) -> List<Column> {
+  if is_blank(route) { return [] }
   var columns = List<Column>()
-  if not unicode.trim(route).is_empty() {
-    for leg in route.split(',') { columns.push(section.read_leg(leg, columns.size + 1)) }
-  }
-
-  section.pupils.push(Pupil { name, columns })
+  for leg in route.split(',') { columns.push(@read_leg(leg, columns.size + 1)) }
+  columns
 }
 
 fn Section.read_leg(self, leg: Str, number: Int) -> Column {
@@ -107,7 +125,7 @@ fn Section.read_leg(self, leg: Str, number: Int) -> Column {
 }
 
 fn read_day(typed: Str) -> Int {
-  typed.parse_digits_max(10, last_day) else fail Problem.bad_day(typed)
+  typed.parse_digits_max(10, max_typed_day) else fail Problem.bad_day(typed)
 }
 
 // No two names in a puzzle have the same initial, so this is true of one at most.

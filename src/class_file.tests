@@ -79,6 +79,10 @@ test "byte-order marks change nothing that's read or refused, wherever they are"
   expect outcome(with_marks(text, marks)) == outcome(text)
 }
 
+test "a name can't be blank, or begin with the word Puzzle" {
+  expect Name.of(each("", " ", "\u{a0}", "Puzzle", "puzzle 1")) is none
+}
+
 test "a name may have a comma, or look like a misspelt heading" {
   name = each("Cruz, Zoë", "Puzle 1, easy")
   expect pupils_in("{name}:") == [Pupil { name, columns: [] }]

@@ -17,7 +17,7 @@ from pupil import LEVELS, PAPERS, Sheet, make, texts
 
 Leg = namedtuple("Leg", "ship first_day island last_day")
 VERDICTS = ["right", "late", "unfinished", "broken"]
-LAST_DAY = 999
+MAX_TYPED_DAY = 999
 
 
 def earliest(sheet, place, day):
@@ -86,7 +86,8 @@ def invent_route(sheet, rng):
     """Returns the legs of a pupil who may dawdle, list every stop, give up, overshoot or slip."""
     care, listing = rng.choice([0, 0.7, 0.9, 1]), rng.choice([0, 0.5, 1])
     place, legs, boarded = sheet.start, [], None
-    for day in range(rng.choice([1, 1, 1, rng.randint(1, LAST_DAY), LAST_DAY - 15]), LAST_DAY + 1):
+    first_day = rng.choice([1, 1, 1, rng.randint(1, MAX_TYPED_DAY), MAX_TYPED_DAY - 15])
+    for day in range(first_day, MAX_TYPED_DAY + 1):
         island = sheet.island(place, day) if boarded else place
         moves = [place, *filter(None, [island] if boarded else sheet.ships_at(place, day))]
         best = min(moves, key=lambda each: earliest(sheet, each, day))
@@ -102,7 +103,7 @@ def invent_route(sheet, rng):
 
     if legs and rng.random() < 0.4:
         at = rng.randrange(len(legs))
-        nearby = [0, legs[at - 1].last_day, legs[at].first_day, rng.randint(0, LAST_DAY)]
+        nearby = [0, legs[at - 1].last_day, legs[at].first_day, rng.randint(0, MAX_TYPED_DAY)]
         choices = {"ship": sheet.stops, "island": sheet.places}
         field = rng.choice(Leg._fields)
         legs[at] = legs[at]._replace(**{field: rng.choice(list(choices.get(field, nearby)))})
@@ -144,9 +145,9 @@ def check(classes, rng):
 def longest_route(sheet):
     """Returns legs that take every next ship for one stop, and keep away from home, to day 999."""
     legs, island, day = [], sheet.start, 1
-    while day <= LAST_DAY:
+    while day <= MAX_TYPED_DAY:
         for ship in sheet.ships_at(island, day)[:1]:
-            later = range(day + 1, LAST_DAY + 1)
+            later = range(day + 1, MAX_TYPED_DAY + 1)
             for end in [d for d in later if sheet.island(ship, d) not in (None, sheet.home)][:1]:
                 legs.append(Leg(ship, day, sheet.island(ship, end), end))
                 island, day = legs[-1].island, end
