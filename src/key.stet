@@ -7,25 +7,19 @@ import ./diary { Event }
 import ./editions { Edition }
 import ./geometry { Point }
 import ./liveries
+import ./pages { Paper, content_width, margin }
 import ./puzzles { Puzzle }
-import ./svg { Box, Font, Paper, content_width, margin }
+import ./svg { Box, Font }
 import ./timetables
 
 const title = "Letters by Passing Ships: Key"
 
-// The heights of the diary and of the timetables.
-table heights_on(paper: Paper) -> (F64, F64) {
-  :a4     => (292.0, 362.0)
-  :letter => (256.0, 330.0)
-}
-
 pub fn draw(puzzle: Puzzle, edition: Edition, paper: Paper) -> Text {
   Puzzle { chart, fleet, last_day, .. } = puzzle
-  (diary_height, timetables_height) = heights_on(paper)
-  diary_area = Box { x: margin, y: 452.0, width: content_width, height: diary_height }
+  diary_area = pages.area_of(:diary, paper, 452.0)
   timetables_y = diary_area.y + diary_area.height + 38.0
-  svg.page(paper, title, edition, [
-    svg.text(margin, 62.0, title, Font { size: 30.0, is_bold: true, is_serif: true }),
+  timetables_area = pages.area_of(:key_timetables, paper, timetables_y)
+  pages.draw(paper, title, edition, [
     answer(puzzle),
     svg.placed(
       Point { x: margin, y: 128.0 },
@@ -33,15 +27,14 @@ pub fn draw(puzzle: Puzzle, edition: Edition, paper: Paper) -> Text {
       chart_picture.draw(chart, fleet, puzzle.answer),
     ),
     notes(puzzle, Point { x: 602.0, y: 142.0 }),
-    svg.heading(442.0, "The letter, day by day"),
+    pages.heading(margin, diary_area.y - 10.0, "The letter, day by day"),
     day_by_day(puzzle, diary_area),
-    svg.heading(timetables_y - 10.0, "The timetables, with each collection and drop marked"),
-    timetables.draw(chart, fleet, last_day, :answer(puzzle.answer), Box {
-      x: margin,
-      y: timetables_y,
-      width: content_width,
-      height: timetables_height,
-    }),
+    pages.heading(
+      margin,
+      timetables_y - 10.0,
+      "The timetables, with each collection and drop marked",
+    ),
+    timetables.draw(chart, fleet, last_day, :answer(puzzle.answer), timetables_area),
   ])
 }
 
@@ -90,7 +83,7 @@ fn notes(puzzle: Puzzle, corner: Point) -> Html {
 
   var parts = List<Html>(), y = corner.y
   for (heading, words) in paragraphs {
-    parts.push(svg.text(corner.x, y, heading, Font { size: 17.0, is_bold: true, is_serif: true }))
+    parts.push(pages.heading(corner.x, y, heading))
     y += 21.0
     for line in wrap(words, 31) {
       parts.push(svg.text(corner.x, y, line))
@@ -179,7 +172,7 @@ fn diary_row(puzzle: Puzzle, day: Int, event: Event, entry: Entry, box: Box) -> 
   var parts: List<Html> = [
     svg.rect(box, fill, svg.rule_color),
     icon,
-    svg.text(box.x + 6.0, icon_at.y + 4.5, "Day {day}", Font { size: 12.0, is_bold: true }),
+    svg.text(box.x + 6.0, box.baseline(), "Day {day}", Font { size: 12.0, is_bold: true }),
   ]
 
   Entry { lines, size } = entry

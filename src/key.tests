@@ -88,7 +88,7 @@ test "the longest diary has room for three entries of two lines in each column" 
     for day in [rng.below(15), 15 + rng.below(14)] { entries[day] = Entry("word ".repeat(20)) }
   }
 
-  area = Box { x: 0.0, y: 0.0, width: content_width, height: heights_on(each(Paper.all)).0 }
+  area = pages.area_of(:diary, each(Paper.all), 0.0)
   boxes = row_boxes(entries, area)
   for day, box in boxes {
     expect box.height >= 1.15 * entries[day].size * F64(entries[day].lines.size)

@@ -7,10 +7,10 @@ import ./editions { Edition, Seed }
 import ./hints { Hint }
 import ./levels { Level }
 import ./maker
+import ./pages { Paper }
 import ./printouts { Printout }
 import ./puzzles { Puzzle }
 import ./report
-import ./svg { Paper }
 
 // Makes a timetable puzzle, and saves its sheet and its key in FOLDER as SVG files.
 // Or --mark, by itself, marks a class's routes. Its FILE has a heading from the sheet's foot, such
@@ -56,9 +56,9 @@ fn choose_puzzle(level: Level, given: Seed?, hint: Hint?) -> (Edition, Puzzle) {
 }
 
 // Prints each file's name once it's saved.
-fn save(folder: Path, pages: [Printout]) {
+fn save(folder: Path, printed: [Printout]) {
   io.make_folders(folder)
-  for page in pages {
+  for page in printed {
     io.save("{folder}/{page.file_name}", page.picture)
     Console.print(page.file_name)
   }

@@ -2,9 +2,9 @@
 import ./editions { Edition }
 import ./hints { Hint }
 import ./key
+import ./pages { Paper }
 import ./puzzles { Puzzle }
 import ./sheet
-import ./svg { Paper }
 
 pub data Printout { file_name: Text, picture: Text }
 

@@ -7,9 +7,10 @@ import ./delivery { Leg }
 import ./editions { Edition }
 import ./geometry { Point }
 import ./levels { Level }
+import ./pages { Paper, margin }
 import ./puzzles
 import ./ships { Ship }
-import ./svg { Box, Font, Paper, content_width, margin }
+import ./svg { Box, Font }
 import ./timetables { Filling }
 
 const title = "Letters by Passing Ships"
@@ -41,17 +42,10 @@ pub fn draw(
   // No caller can have the sheet show the letter getting home.
   proved require every leg in head_start { leg.dropped.island != chart.home }
 
-  // Letter is shorter and the chart can't shrink, so the rows below it do.
-  (timetables_height, answer_height) = match paper {
-    :a4 => (384.0, 25.0)
-    :letter => (336.0, 21.0)
-  }
-
-  area = Box { x: margin, y: 616.0, width: content_width, height: timetables_height }
+  area = pages.area_of(:sheet_timetables, paper, 616.0)
   route_y = area.y + area.height + 28.0
-  svg.page(paper, title, edition, [
-    svg.text(margin, 62.0, title, Font { size: 30.0, is_bold: true, is_serif: true }),
-    blank("Name", 560.0, 62.0, 44.0, 196.0),
+  pages.draw(paper, title, edition, [
+    blank("Name", 560.0, pages.title_y, 44.0, 196.0),
     question(chart),
     svg.placed(Point { x: margin, y: 130.0 }, 1.0, chart_picture.draw(chart, fleet, [])),
     svg.group(
@@ -62,11 +56,10 @@ pub fn draw(
       ),
     ),
     timetables.draw(chart, fleet, edition.level.last_day, filling(edition.level), area),
-    svg.heading(route_y, "Your route"),
+    pages.heading(margin, route_y, "Your route"),
     blank("The letter gets home on day", 556.0, route_y, 182.0, 62.0),
     answer_boxes(
-      route_y + 12.0,
-      answer_height,
+      pages.area_of(:answer_row, paper, route_y + 12.0),
       head_start.map(leg => column_for(chart, fleet, leg)),
     ),
   ])
@@ -93,27 +86,28 @@ fn column_for(chart: Chart, fleet: [Ship], leg: Leg) -> [Text; 4] {
 }
 
 // The first columns are filled in with these words, and the rest are left for the pupil.
-fn answer_boxes(top: F64, height: F64, filled: [[Text; 4]]) -> Html {
+fn answer_boxes(top_row: Box, filled: [[Text; 4]]) -> Html {
   label_width = 110.0
-  width = (content_width - label_width) / F64(answer_columns)
+  width = (top_row.width - label_width) / F64(answer_columns)
   var parts = List<Html>()
   for row, label in ["Ship", "Collects on day", "Drops it off at", "on day"] {
-    y = top + F64(row) * height
-    baseline = y + height / 2.0 + 4.5
-    parts.push(svg.text(margin + label_width - 8.0, baseline, label, Font { anchor: :end }))
+    line = Box { ..top_row, y: top_row.y + F64(row) * top_row.height }
+    parts.push(svg.text(line.x + label_width - 8.0, line.baseline(), label, Font { anchor: :end }))
 
     for column in 0..answer_columns {
-      x = margin + label_width + F64(column) * width
-      parts.push(svg.rect(Box { x, y, width, height }, "white", svg.rule_color))
+      box = Box { ..line, x: line.x + label_width + F64(column) * width, width }
+      parts.push(svg.rect(box, "white", svg.rule_color))
       if row == 0 {
-        parts.push(svg.text(x + 4.0, y + 11.0, timetables.ordinal(column + 1), Font {
+        parts.push(svg.text(box.x + 4.0, box.y + 11.0, timetables.ordinal(column + 1), Font {
           size: 9.0,
           color: svg.faint_ink,
         }))
       }
 
       if filled.get(column) is some(words) {
-        parts.push(svg.text(x + width / 2.0, baseline, words[row], Font { anchor: :middle }))
+        parts.push(svg.text(box.x + width / 2.0, box.baseline(), words[row], Font {
+          anchor: :middle,
+        }))
       }
     }
   }

@@ -102,7 +102,7 @@ fn timetable(
 
     var cells: List<Html> = [
       svg.rect(label, "white", svg.rule_color),
-      svg.text(label.x + 8.0, baseline(label), chart.name(row.island)),
+      svg.text(label.x + 8.0, label.baseline(), chart.name(row.island)),
     ]
 
     for voyage, day in row.days {
@@ -129,8 +129,8 @@ fn title_bar(ship: Ship, id: ShipId, box: Box) -> Html {
   svg.group("ship", [
     svg.rect(bar, livery.tint),
     liveries.boat(id, ship, Point { x: bar.x + 18.0, y: bar.y + title_height / 2.0 }),
-    svg.text(bar.x + 42.0, baseline(bar), ship.name, name_font),
-    svg.text(bar.x + bar.width - 8.0, baseline(bar), "repeats every {ship.cycle()} days", Font {
+    svg.text(bar.x + 42.0, bar.baseline(), ship.name, name_font),
+    svg.text(bar.x + bar.width - 8.0, bar.baseline(), "repeats every {ship.cycle()} days", Font {
       anchor: :end,
     }),
   ])
@@ -140,14 +140,12 @@ fn cell(day: Int?, is_marked: Bool, box: Box) -> Html {
   frame = svg.rect(box, if is_marked { svg.highlight } else { "white" }, svg.rule_color)
   number = day else return frame
   font = Font { anchor: :middle, is_bold: is_marked }
-  "{frame}{svg.text(box.x + box.width / 2.0, baseline(box), "{number}", font)}"
+  "{frame}{svg.text(box.x + box.width / 2.0, box.baseline(), "{number}", font)}"
 }
 
 fn changes_hands(legs: [Leg], id: ShipId, day: Int) -> Bool {
   legs.any(leg => leg.ship == id and (leg.collected.day == day or leg.dropped.day == day))
 }
-
-fn baseline(box: Box) -> F64 { box.y + box.height / 2.0 + 4.5 }
 
 // No timetable has as many as 21 voyages.
 pub table ordinal(count: Int) -> Text {
