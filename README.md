@@ -113,7 +113,8 @@ are only tested. So are using the level's last day, and which days the sheet lea
 - The diary has the right event for each day from the posting to the arrival: which barrel the
   letter waits in, which ship collects it, carries it or drops it off, and where (src/diary.stet).
 
-It's also proved that the size chosen for a diary entry is at least 7 points (src/key.stet). That
+It's also proved that the size chosen for a diary entry is at least 7 points
+(src/diary_picture.stet). That
 it's drawn at that size, with all its words and inside its row, is only tested.
 
 These are proved of marking (src/marking.stet). Reading the class's file, finding the puzzle for a

@@ -3,13 +3,12 @@ import markup
 import ./arrivals
 import ./chart_picture
 import ./decoys
-import ./diary { Event }
+import ./diary_picture
 import ./editions { Edition }
 import ./geometry { Point }
-import ./liveries
-import ./pages { Paper, content_width, margin }
+import ./pages { Paper, margin }
 import ./puzzles { Puzzle }
-import ./svg { Box, Font }
+import ./svg { Font }
 import ./timetables
 
 const title = "Letters by Passing Ships: Key"
@@ -28,7 +27,7 @@ pub fn draw(puzzle: Puzzle, edition: Edition, paper: Paper) -> Text {
     ),
     notes(puzzle, Point { x: 602.0, y: 142.0 }),
     pages.heading(margin, diary_area.y - 10.0, "The letter, day by day"),
-    day_by_day(puzzle, diary_area),
+    diary_picture.draw(puzzle, diary_area),
     pages.heading(
       margin,
       timetables_y - 10.0,
@@ -85,7 +84,7 @@ fn notes(puzzle: Puzzle, corner: Point) -> Html {
   for (heading, words) in paragraphs {
     parts.push(pages.heading(corner.x, y, heading))
     y += 21.0
-    for line in wrap(words, 31) {
+    for line in svg.wrap(words, 31) {
       parts.push(svg.text(corner.x, y, line))
       y += 18.0
     }
@@ -94,92 +93,4 @@ fn notes(puzzle: Puzzle, corner: Point) -> Html {
   }
 
   svg.group("notes", parts)
-}
-
-fn wrap(words: Str, columns: Int) -> List<Text> {
-  var lines = List<Text>()
-  for word in words.words() {
-    if edit lines.last() is some(line) and line.size + 1 + word.size <= columns {
-      line.add(" {word}")
-    } else {
-      lines.push(word)
-    }
-  }
-
-  lines
-}
-
-const row_width = (content_width - 12.0) / 2.0
-const smallest_type = 10.0
-const line_pitch = 11.5
-
-// A day's words, as they're set in its row.
-type Entry { lines: List<Text>, size: F64 }
-  // It's at least 7 points. A size is in quarters of a millimetre, and a point is 1/72 of an inch.
-  claim @size >= 7.0 / 72.0 * 25.4 * 4.0
-
-// A long entry is set smaller to fit one line, or else takes several. A letter is about half as
-// wide as tall, but a little wider in a list of ships.
-fn Entry.new(words: Str) -> Entry {
-  size = min(12.5, (row_width - 86.0) / (0.47 * F64(words.size)))
-  if size >= smallest_type { return Entry { lines: [words], size } }
-  Entry { lines: wrap(words, 54), size: smallest_type }
-}
-
-fn Entry.height(self) -> F64 { max(15.0, line_pitch * F64(@lines.size)) }
-
-// Lists the days in two columns. A day aboard has its ship's color, and a day's wait has a barrel.
-fn day_by_day(puzzle: Puzzle, area: Box) -> Html {
-  events = diary.of(puzzle)
-  entries = List.filled_by(events.size, day => Entry(events[day].describe(puzzle, day)))
-  boxes = row_boxes(entries, area)
-  svg.group(
-    "diary",
-    List.filled_by(
-      events.size,
-      day => diary_row(puzzle, day, events[day], entries[day], boxes[day]),
-    ),
-  )
-}
-
-// Each row has the height that its entry needs, and an equal share of what the fuller column
-// spares.
-fn row_boxes(entries: [Entry], area: Box) -> List<Box> {
-  rows = entries.size.ceil_div(2)
-  (left, right) = (entries[..rows], entries[rows..])
-  needed = max(left.sum(entry => entry.height()), right.sum(entry => entry.height()))
-  spare = (area.height - needed) / F64(rows)
-  var boxes = List<Box>()
-  for (x, column) in [(area.x, left), (area.x + area.width - row_width, right)] {
-    var y = area.y
-    for entry in column {
-      height = entry.height() + spare
-      boxes.push(Box { x, y, width: row_width, height })
-      y += height
-    }
-  }
-
-  boxes
-}
-
-fn diary_row(puzzle: Puzzle, day: Int, event: Event, entry: Entry, box: Box) -> Html {
-  icon_at = Point { x: box.x + 62.0, y: box.y + box.height / 2.0 }
-  (fill, icon) = match event.ship() {
-    some(id) => (liveries.of(id).tint, liveries.boat(id, puzzle.fleet[id], icon_at))
-    none => ("white", chart_picture.barrel(icon_at))
-  }
-
-  var parts: List<Html> = [
-    svg.rect(box, fill, svg.rule_color),
-    icon,
-    svg.text(box.x + 6.0, box.baseline(), "Day {day}", Font { size: 12.0, is_bold: true }),
-  ]
-
-  Entry { lines, size } = entry
-  first_y = icon_at.y + 0.36 * size - line_pitch * F64(lines.size - 1) / 2.0
-  for i, line in lines {
-    parts.push(svg.text(box.x + 83.0, first_y + line_pitch * F64(i), line, Font { size }))
-  }
-
-  svg.group("day", parts)
 }

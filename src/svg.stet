@@ -41,6 +41,20 @@ pub fn text(x: F64, y: F64, words: Str, font: Font = Font {}) -> Html {
     """
 }
 
+// SVG breaks no lines itself. This puts as many words on each as fit in so many characters.
+pub fn wrap(words: Str, line_length: Int) -> List<Text> {
+  var lines = List<Text>()
+  for word in words.words() {
+    if edit lines.last() is some(line) and line.size + 1 + word.size <= line_length {
+      line.add(" {word}")
+    } else {
+      lines.push(word)
+    }
+  }
+
+  lines
+}
+
 pub fn rect(box: Box, fill: Str, stroke: Str = "none") -> Html {
   """
     <rect x="{number(box.x)}" y="{number(box.y)}" width="{number(box.width)}" height="{number(box.height)}" fill="{fill}" stroke="{stroke}"/>
@@ -51,6 +65,8 @@ pub fn rect(box: Box, fill: Str, stroke: Str = "none") -> Html {
 pub fn line(from: Point, to: Point, stroke: Str) -> Html {
   "<path d='M{pair(from)} L{pair(to)}' stroke='{stroke}'/>\n"
 }
+
+expect wrap("one two three four", 7) == ["one two", "three", "four"]
 
 test "text is escaped, and numbers are short" {
   expect text(1.0, 2.25, "Salt & <Tar>").text().contains(">Salt &amp; &lt;Tar&gt;</text>")
