@@ -6,7 +6,7 @@ limits src/main.stet
   may edit $1
   // The sheet can't reach the solver by any of these ways, so it can't give the answer away.
   only src/puzzles, src/maker, src/arrivals may use src/delivery.quickest
-  only src/marking, src/key may use src/arrivals.stet
-  only src/maker, src/key may use src/decoys.stet
+  only src/marking, src/key_notes may use src/arrivals.stet
+  only src/maker, src/key_notes may use src/decoys.stet
   only src/maker may use src/puzzles.Puzzle.new
   only src/main may use src/maker.stet
