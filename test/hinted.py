@@ -6,7 +6,10 @@ An argument sets how many seeds to try at each level, besides the ticket's cases
 import sys
 from xml.etree.ElementTree import tostring
 
-from pupil import LEVELS, PAPERS, SVG, Sheet, frames, groups, make, texts
+from pages import SVG, Sheet, groups, texts
+from program import LEVELS, PAPERS, make
+from shapes import frames
+from solver import solve
 
 CASES = {
     ("medium", 599): [["Kittiwake", "2", "Dagger Point", "3"], ["Seahorse", "7", "Iron Rock", "9"]],
@@ -17,7 +20,7 @@ CASES = {
 
 def answer_columns(sheet):
     """Returns what a pupil who solves the sheet writes in each column, from the top down."""
-    [journey] = sheet.solve()
+    [journey] = solve(sheet)
     changes = [day for day in range(1, len(journey)) if journey[day] != journey[day - 1]]
     return [
         [journey[collected], str(collected), journey[dropped], str(dropped)]

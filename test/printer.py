@@ -11,7 +11,7 @@ import sys
 from pathlib import Path
 
 import chromium
-from pupil import HARD_CASES, LEVELS, PAPERS, save
+from program import HARD_CASES, LEVELS, PAPERS, save
 
 MEASURE_WORDS = Path(__file__).with_name("words.js").read_text()
 EDGE = 6  # In millimetres, like every box here.

@@ -4,39 +4,19 @@
 This shares no code or method with the program: it reads the SVG files with a real XML parser, and
 moves the letter forward a day at a time. An argument sets how many seeds to try at each level.
 """
-import cmath
 import itertools
 import math
-import os
 import re
-import subprocess
 import sys
-from collections import namedtuple
-from xml.etree import ElementTree
 
-SVG = "{http://www.w3.org/2000/svg}"
+from pages import SVG, Sheet, groups, numbers, prose, texts
+from program import HARD_CASES, LEVELS, PAPERS, make
+from shapes import are_apart, arrowhead, first_letter, frames, outlines
+from solver import solve
+
 HIGHLIGHT = "#ffd93b"
-VISIBLE_GAP = 60 - 0.3  # 15 mm, less what rounding three places to a tenth can take off.
-PAPERS = {"a4": (210, 297), "letter": (215.9, 279.4)}  # In millimetres.
 POINT = 4 * 25.4 / 72
 ORDINALS = "1st 2nd 3rd 4th 5th 6th 7th".split()
-
-# The table in README.md.
-Level = namedtuple("Level", "islands ships carriers last_day filled")
-LEVELS = {
-    "easy": Level(6, 4, [2, 3], 18, math.inf),
-    "medium": Level(8, 5, [3], 24, 2),
-    "hard": Level(9, 6, [4], 28, 1),
-}
-
-HARD_CASES = [
-    ("medium", 599),  # These two have tracks that head for the same spot on a coast.
-    ("hard", 187),
-    ("hard", 1290),  # These two have diary entries that are too long for one line.
-    ("medium", 205),
-    ("hard", 367),  # So does this, in a diary of the most days.
-    ("hard", 79),  # The longest island's name is in the prose.
-]
 
 LONG_ENTRIES = {
     ("hard", 1290, 11): "Thistle drops it off at Bramble Sands."
@@ -45,7 +25,7 @@ LONG_ENTRIES = {
     " Just misses Kittiwake and Tempest.",
 }
 
-# These are the rules that Sheet.solve plays by, so if their meaning changes, it has to change too.
+# These are the rules that solver.py plays by, so if their meaning changes, it has to change too.
 RULES = [
     "1. A ship can collect the letter from a barrel only on a later day than it was dropped off,"
     " never on the same day.",
@@ -54,129 +34,6 @@ RULES = [
     "3. Each ship calls at its islands in order and then starts again,"
     " so add its number of days to find its next visit.",
 ]
-
-
-def groups(element, role):
-    return [group for group in element.iter(SVG + "g") if group.get("class") == role]
-
-
-def texts(element):
-    return [text.text for text in element.iter(SVG + "text")]
-
-
-def prose(page, role):
-    return " ".join(texts(groups(page, role)[0]))
-
-
-def frames(element):
-    """Returns the left, top, right and bottom of each rectangle that's directly in the element."""
-    sides = ["x", "y", "width", "height"]
-    boxes = [[float(box.get(side)) for side in sides] for box in element.findall(SVG + "rect")]
-    return [(x, y, x + width, y + height) for x, y, width, height in boxes]
-
-
-def check_all_show(page, boxes):
-    """Each box is on the page, and none covers another by more than rounding to a tenth can."""
-    x, y, width, height = numbers(page.get("viewBox"))
-    for i, (left, top, right, bottom) in enumerate(boxes):
-        assert x <= left < right <= x + width and y <= top < bottom <= y + height, "off the page"
-        for other in boxes[:i]:
-            across = min(right, other[2]) - max(left, other[0])
-            down = min(bottom, other[3]) - max(top, other[1])
-            assert min(across, down) < 0.15, "one part hides another"
-
-
-def outlines(page, role):
-    return [frames(group)[0] for group in groups(page, role)]
-
-
-def numbers(text):
-    return [float(number) for number in re.findall(r"-?[\d.]+", text)]
-
-
-class Sheet:
-    """What a pupil can read off a page's chart and timetables."""
-
-    def __init__(self, page):
-        self.places, self.cycles, self.stops, banners = {}, {}, {}, {}
-        for island in groups(page, "island"):
-            word, kind, *banner = texts(island)
-            label = island.find(SVG + "text")
-            self.places[f"{word} {kind}"] = (float(label.get("x")), float(label.get("y")) - 5)
-            banners.update({text: f"{word} {kind}" for text in banner})
-        self.start, self.home = banners["START"], banners["HOME"]
-
-        for table in groups(page, "timetable"):
-            _, ship, repeats = texts(groups(table, "ship")[0])
-            cycle = self.cycles[ship] = int(re.fullmatch(r"repeats every (\d+) days", repeats)[1])
-            self.stops[ship] = []
-            for island, *days in map(texts, groups(table, "stop")):
-                assert days == [str(int(days[0]) + i * cycle) for i in range(len(days))]
-                self.stops[ship].append((island, int(days[0])))
-
-    def island(self, ship, day):
-        for island, first in self.stops[ship]:
-            if day >= first and (day - first) % self.cycles[ship] == 0:
-                return island
-
-    def ships_at(self, island, day):
-        return [ship for ship in self.stops if self.island(ship, day) == island]
-
-    def from_home(self, island):
-        return math.dist(self.places[island], self.places[self.home])
-
-    def next_island(self, ship, day):
-        later = range(day + 1, day + self.cycles[ship] + 1)
-        return next(filter(None, (self.island(ship, each) for each in later)))
-
-    def is_visibly_farther(self, far, near):
-        return self.from_home(far) >= self.from_home(near) + VISIBLE_GAP
-
-    def solve(self, beginning=None, takes_next_ship=False):
-        """Returns quickest journeys, each a list of the barrel or ship that ends each day.
-
-        Keeping two for each place is enough to tell whether there's more than one.
-        """
-        journeys = [beginning or [self.start]]
-        for day in range(len(journeys[0]), 200):
-            ways = {}
-            for journey in journeys:
-                place = journey[-1]
-                if place in self.stops:
-                    moves = [place, self.island(place, day)]
-                else:
-                    ships = self.ships_at(place, day)
-                    moves = ships if ships and takes_next_ship else ships + [place]
-                for move in filter(None, moves):
-                    ways.setdefault(move, []).append(journey + [move])
-            if self.home in ways:
-                return ways[self.home]
-            journeys = [journey for found in ways.values() for journey in found[:2]]
-        return []
-
-    def diary_line(self, journey, day):
-        before, after = journey[day - 1], journey[day]
-        if day == 0:
-            return f"Posted in the barrel at {after}."
-        if before in self.stops and after in self.stops:
-            island = self.island(after, day)
-            return f"Stays aboard {after} at {island}." if island else f"At sea aboard {after}."
-        if after in self.stops:
-            return f"{after} collects it from {before}."
-        if after == self.home:
-            return f"{before} brings it home to {after}!"
-        others = " and ".join(ship for ship in self.ships_at(after, day) if ship != before)
-        if before == after:
-            return f"Waits in the barrel at {after}." + (others and f" Lets {others} go.")
-        return f"{before} drops it off at {after}." + (others and f" Just misses {others}.")
-
-    def ends_of(self, path):
-        """Returns the islands that a drawn curve joins."""
-        curve = numbers(path.get("d"))
-        return tuple(
-            min(self.places, key=lambda island: math.dist(self.places[island], end))
-            for end in (curve[:2], curve[-2:])
-        )
 
 
 def check_words(sheet, page, edition):
@@ -219,17 +76,21 @@ def check_timetables(sheet, page, last_day, filled):
         assert 1 <= first_days[0] and first_days[-1] <= sheet.cycles[ship]
 
 
-def first_letter(text):
-    """Returns roughly the box of a line's first letter, or its last if it's set to the right."""
-    x, y, size = (float(text.get(name)) for name in ["x", "y", "font-size"])
-    left = x - size / 2 if text.get("text-anchor") == "end" else x
-    return (left, y - 0.75 * size, left + size / 2, y + 0.25 * size)
-
-
 def check_paper(page, paper):
     width, height = PAPERS[paper]
     assert [page.get("width"), page.get("height")] == [f"{width}mm", f"{height}mm"], "wrong paper"
     assert numbers(page.get("viewBox"))[2:] == [4 * width, 4 * height], "not 4 units to the mm"
+
+
+def check_all_show(page, boxes):
+    """Each box is on the page, and none covers another by more than rounding to a tenth can."""
+    x, y, width, height = numbers(page.get("viewBox"))
+    for i, (left, top, right, bottom) in enumerate(boxes):
+        assert x <= left < right <= x + width and y <= top < bottom <= y + height, "off the page"
+        for other in boxes[:i]:
+            across = min(right, other[2]) - max(left, other[0])
+            down = min(bottom, other[3]) - max(top, other[1])
+            assert min(across, down) < 0.15, "one part hides another"
 
 
 def check_layout(page, boxes):
@@ -282,23 +143,6 @@ def check_tracks(sheet, page):
     assert sorted(drawn) == sorted(listed), "the chart and the timetables disagree"
 
 
-def arrowhead(arrow):
-    """Returns the corners of the arrowhead, where they are on the chart."""
-    x, y, degrees = numbers(arrow.get("transform"))
-    outline = numbers(arrow.get("d"))
-    turn = cmath.rect(1, math.radians(degrees))
-    return [complex(x, y) + turn * complex(*corner) for corner in zip(outline[::2], outline[1::2])]
-
-
-def are_apart(shape, other):
-    """A straight line can be drawn between them. If any can, one is parallel to two corners."""
-    directions = (a - b for a, b in itertools.permutations(shape + other, 2) if a != b)
-    return any(
-        max((a / along).imag for a in shape) < min((b / along).imag for b in other)
-        for along in directions
-    )
-
-
 def check_arrowheads(page):
     heads = [arrowhead(arrow) for _, arrow, *_ in groups(page, "track")]
     for head, other in itertools.combinations(heads, 2):
@@ -321,12 +165,29 @@ def diary_entry(row):
     return day.text, " ".join(line.text for line in lines)
 
 
+def diary_line(sheet, journey, day):
+    before, after = journey[day - 1], journey[day]
+    if day == 0:
+        return f"Posted in the barrel at {after}."
+    if before in sheet.stops and after in sheet.stops:
+        island = sheet.island(after, day)
+        return f"Stays aboard {after} at {island}." if island else f"At sea aboard {after}."
+    if after in sheet.stops:
+        return f"{after} collects it from {before}."
+    if after == sheet.home:
+        return f"{before} brings it home to {after}!"
+    others = " and ".join(ship for ship in sheet.ships_at(after, day) if ship != before)
+    if before == after:
+        return f"Waits in the barrel at {after}." + (others and f" Lets {others} go.")
+    return f"{before} drops it off at {after}." + (others and f" Just misses {others}.")
+
+
 def check_answer(sheet, key):
     """Returns the one quickest journey."""
-    journeys = sheet.solve()
+    journeys = solve(sheet)
     assert len(journeys) == 1, f"{len(journeys)} answers"
     journey = journeys[0]
-    assert all(len(slow) > len(journey) for slow in sheet.solve(takes_next_ship=True))
+    assert all(len(slow) > len(journey) for slow in solve(sheet, takes_next_ship=True))
 
     changes = [day for day in range(1, len(journey)) if journey[day] != journey[day - 1]]
     ships = ", then ".join(journey[day] for day in changes[::2])
@@ -334,7 +195,7 @@ def check_answer(sheet, key):
         f"The letter gets home to {sheet.home} on day {len(journey) - 1}. It goes by {ships}."
     )
     assert [diary_entry(row) for row in groups(key, "day")] == [
-        (f"Day {day}", sheet.diary_line(journey, day)) for day in range(len(journey))
+        (f"Day {day}", diary_line(sheet, journey, day)) for day in range(len(journey))
     ]
     check_layout(key, outlines(key, "day"))
 
@@ -384,29 +245,12 @@ def check_notes(sheet, key, journey):
     assert sheet.island(decoy, int(day)) == sheet.start
     assert decoy != ship and int(day) <= boarded + 2, "the tempting ship leaves too late"
     assert sheet.is_visibly_farther(sheet.start, sheet.next_island(decoy, int(day)))
-    arrival = len(sheet.solve(beginning=[sheet.start] * int(day) + [decoy])[0]) - 1
+    arrival = len(solve(sheet, beginning=[sheet.start] * int(day) + [decoy])[0]) - 1
     assert arrival > len(journey) - 1
     if late := re.search(r"still isn't there on day (\d+)", ending):
         assert arrival > int(late[1])
     else:
         assert f"gets there on day {arrival} at the earliest" in ending
-
-
-def save(level, seed, paper, hint=None):
-    """Runs the program, and returns the names of the sheet and the key. A4 is the default."""
-    print(level, seed, paper, flush=True)
-    options = ["--level", level, "--seed", str(seed)]
-    options += [] if paper == "a4" else ["--paper", paper]
-    options += ["--hint", str(hint)] if hint else []
-    names = subprocess.check_output([os.environ["PROGRAM"], *options, "."], text=True).split()
-    sheet = f"hint{hint}-sheet" if hint else "sheet"
-    assert names == [f"{level}-{seed}-{sheet}.svg", f"{level}-{seed}-key.svg"]
-    return names
-
-
-def make(level, seed, paper, hint=None):
-    """Returns the sheet's page and the key's."""
-    return [ElementTree.parse(name).getroot() for name in save(level, seed, paper, hint)]
 
 
 def check_puzzle(name, seed, paper):

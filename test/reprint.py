@@ -12,7 +12,8 @@ import json
 import re
 from pathlib import Path
 
-from pupil import PAPERS, Sheet, make, prose, texts
+from pages import Sheet, prose, texts
+from program import PAPERS, make
 
 
 def digest(page):

@@ -13,7 +13,8 @@ import sys
 from collections import Counter, namedtuple
 from pathlib import Path
 
-from pupil import LEVELS, PAPERS, Sheet, make, texts
+from pages import Sheet, texts
+from program import LEVELS, PAPERS, make
 
 Leg = namedtuple("Leg", "ship first_day island last_day")
 VERDICTS = ["right", "late", "unfinished", "broken"]
