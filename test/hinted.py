@@ -1,7 +1,7 @@
 #!/usr/bin/env python3
 """Solves puzzles from their plain sheets, and compares that with what --hint fills in.
 
-An argument sets how many seeds to try at each level, besides the ticket's cases.
+An argument sets how many seeds to try at each level, besides those in KNOWN_COLUMNS.
 """
 import sys
 from xml.etree.ElementTree import tostring
@@ -9,9 +9,10 @@ from xml.etree.ElementTree import tostring
 from pages import SVG, Sheet, groups, texts
 from program import LEVELS, PAPERS, make
 from shapes import frames
-from solver import solve
+from solver import legs_of, solve
 
-CASES = {
+# How some answers begin, written out so that they don't depend on the solver.
+KNOWN_COLUMNS = {
     ("medium", 599): [["Kittiwake", "2", "Dagger Point", "3"], ["Seahorse", "7", "Iron Rock", "9"]],
     ("hard", 77): [["Rambler", "3", "Honey Point", "7"], ["Seahorse", "12", "Drizzle Reef", "13"]],
     ("easy", 4): [["Mermaid", "2", "Amber Rock", "4"]],
@@ -21,11 +22,7 @@ CASES = {
 def answer_columns(sheet):
     """Returns what a pupil who solves the sheet writes in each column, from the top down."""
     [journey] = solve(sheet)
-    changes = [day for day in range(1, len(journey)) if journey[day] != journey[day - 1]]
-    return [
-        [journey[collected], str(collected), journey[dropped], str(dropped)]
-        for collected, dropped in zip(changes[::2], changes[1::2])
-    ]
+    return [[str(entry) for entry in leg] for leg in legs_of(journey)]
 
 
 def type_of(text):
@@ -54,7 +51,7 @@ def check_puzzle(level, seed, paper):
     plain, plain_key = make(level, seed, paper)
     sheet = Sheet(plain)
     columns = answer_columns(sheet)
-    known = CASES.get((level, seed), [])
+    known = KNOWN_COLUMNS.get((level, seed), [])
     assert columns[: len(known)] == known
 
     for hint in 1, 2:
@@ -72,6 +69,6 @@ def check_puzzle(level, seed, paper):
 
 if __name__ == "__main__":
     seeds = range(int(sys.argv[1]) if sys.argv[1:] else 8)
-    puzzles = {*CASES, *((level, seed) for level in LEVELS for seed in seeds)}
+    puzzles = {*KNOWN_COLUMNS, *((level, seed) for level in LEVELS for seed in seeds)}
     lengths = {check_puzzle(*puzzle, paper) for puzzle in sorted(puzzles) for paper in PAPERS}
     assert lengths == {2, 3, 4}, "some length of answer wasn't tried"

@@ -12,12 +12,13 @@ import sys
 from pages import SVG, Sheet, groups, numbers, prose, texts
 from program import HARD_CASES, LEVELS, PAPERS, make
 from shapes import are_apart, arrowhead, first_letter, frames, outlines
-from solver import solve
+from solver import legs_of, solve
 
 HIGHLIGHT = "#ffd93b"
 POINT = 4 * 25.4 / 72
 ORDINALS = "1st 2nd 3rd 4th 5th 6th 7th".split()
 
+# Diary entries that take two lines, by level, seed and day.
 LONG_ENTRIES = {
     ("hard", 1290, 11): "Thistle drops it off at Bramble Sands."
     " Just misses Kingfisher and Starling.",
@@ -189,8 +190,8 @@ def check_answer(sheet, key):
     journey = journeys[0]
     assert all(len(slow) > len(journey) for slow in solve(sheet, takes_next_ship=True))
 
-    changes = [day for day in range(1, len(journey)) if journey[day] != journey[day - 1]]
-    ships = ", then ".join(journey[day] for day in changes[::2])
+    legs = legs_of(journey)
+    ships = ", then ".join(leg.ship for leg in legs)
     assert prose(key, "answer").startswith(
         f"The letter gets home to {sheet.home} on day {len(journey) - 1}. It goes by {ships}."
     )
@@ -206,34 +207,32 @@ def check_answer(sheet, key):
         for box, text in zip(row, row[1:])
         if box.get("fill") == HIGHLIGHT
     ]
-    assert sorted(marked) == [(day, journey[day - i % 2]) for i, day in enumerate(changes)]
+    handovers = [(day, leg.ship) for leg in legs for day in (leg.collected, leg.dropped)]
+    assert sorted(marked) == handovers
 
     crossings = []
-    for collected, dropped in zip(changes[::2], changes[1::2]):
-        days = range(collected, dropped + 1)
-        calls = list(filter(None, (sheet.island(journey[collected], day) for day in days)))
+    for leg in legs:
+        days = range(leg.collected, leg.dropped + 1)
+        calls = list(filter(None, (sheet.island(leg.ship, day) for day in days)))
         crossings += zip(calls, calls[1:])
     assert {sheet.ends_of(path) for path in groups(key, "route")[0]} == set(crossings)
     return journey
 
 
 def check_standards(sheet, journey, level):
-    """The answer is of the kind that NOTES.md promises."""
-    changes = [day for day in range(1, len(journey)) if journey[day] != journey[day - 1]]
-    collections, drops = changes[::2], changes[1::2]
-    ships = [journey[day] for day in collections]
-    assert len(ships) in level.carriers and drops[-1] <= level.last_day
-    assert len(set(ships)) == len(ships), "a ship is used twice"
-    assert any(day > sheet.cycles[journey[day]] for day in collections), "no later voyage"
+    """The answer is of the kind that README.md and NOTES.md promise."""
+    legs = legs_of(journey)
+    assert len(legs) in level.carriers and legs[-1].dropped <= level.last_day
+    assert len({leg.ship for leg in legs}) == len(legs), "a ship is used twice"
+    assert any(leg.collected > sheet.cycles[leg.ship] for leg in legs), "no later voyage"
     if level != LEVELS["easy"]:
-        assert any(len(sheet.ships_at(journey[day], day)) > 1 for day in drops[:-1]), "no near miss"
+        callers = [sheet.ships_at(leg.island, leg.dropped) for leg in legs[:-1]]
+        assert any(len(ships) > 1 for ships in callers), "no near miss"
 
 
 def check_notes(sheet, key, journey):
     notes = prose(key, "notes")
-    boarded = next(day for day, place in enumerate(journey) if place != sheet.start)
-    ship = journey[boarded]
-    barrel = next(place for place in journey[boarded:] if place != ship)
+    ship, boarded, barrel, _ = legs_of(journey)[0]
     if f"Go the wrong way. {ship} takes the letter to {barrel}," in notes:
         assert sheet.is_visibly_farther(barrel, sheet.start)
         assert sheet.is_visibly_farther(sheet.next_island(ship, boarded), sheet.start)
@@ -271,12 +270,15 @@ def check_puzzle(name, seed, paper):
     check_fleet(sheet, level)
     assert vars(Sheet(key)) == vars(sheet), "the key is for another puzzle"
     journey = check_answer(sheet, key)
-    for day, row in enumerate(groups(key, "day")):
-        if words := LONG_ENTRIES.get((name, seed, day)):
-            assert diary_entry(row) == (f"Day {day}", words)
     check_standards(sheet, journey, level)
     check_notes(sheet, key, journey)
     return vars(sheet), texts(page), texts(key)
+
+
+def check_long_entries(paper):
+    for (name, seed, day), words in LONG_ENTRIES.items():
+        _, key = make(name, seed, paper)
+        assert diary_entry(groups(key, "day")[day]) == (f"Day {day}", words)
 
 
 if __name__ == "__main__":
@@ -284,3 +286,5 @@ if __name__ == "__main__":
     for name, seed in HARD_CASES + [(name, seed) for name in LEVELS for seed in seeds]:
         on_a4, on_letter = (check_puzzle(name, seed, paper) for paper in PAPERS)
         assert on_a4 == on_letter, "the paper changes the puzzle or its words"
+    for paper in PAPERS:
+        check_long_entries(paper)

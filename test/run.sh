@@ -12,10 +12,6 @@ seed=$(sed -n 's/^medium-\([0-9]*\)-sheet.svg$/\1/p' saved)
 "$PROGRAM" --seed "$seed" again > /dev/null
 diff -r first again
 
-# Without a seed, it's a new puzzle. Three runs all draw the same one once in a trillion tries.
-for run in 1 2 3; do "$PROGRAM" --level easy new; done > saved
-[ "$(sort -u saved | wc -l)" -gt 2 ]
-
 # So can a hinted one, and its answer is never too short for the hint, which would be reported.
 for run in 1 2 3 4 5 6; do
   "$PROGRAM" --level easy --hint 2 hinted > saved 2>> errors
@@ -25,6 +21,11 @@ done
 diff -r hinted hinted-again
 [ ! -s errors ]
 
+# Without a seed, it's a new puzzle. Three runs all draw the same one once in a trillion tries.
+for run in 1 2 3; do "$PROGRAM" --level easy new; done > saved
+[ "$(sort -u saved | wc -l)" -gt 2 ]
+
+# The largest seed makes a puzzle too.
 "$PROGRAM" --level hard --seed 9223372036854775807 . > /dev/null
 grep -q '</svg>' hard-9223372036854775807-sheet.svg
 

@@ -1,4 +1,8 @@
 """Solves a sheet by moving the letter forward a day at a time, which isn't the program's way."""
+from collections import namedtuple
+
+# In the order of a column on the sheet: the ship, the day it collects, the island and the day.
+Leg = namedtuple("Leg", "ship collected island dropped")
 
 
 def solve(sheet, beginning=None, takes_next_ship=False):
@@ -22,3 +26,13 @@ def solve(sheet, beginning=None, takes_next_ship=False):
             return ways[sheet.home]
         journeys = [journey for found in ways.values() for journey in found[:2]]
     return []
+
+
+def legs_of(journey):
+    """A journey begins and ends in a barrel, so its changes of place collect and drop by turns."""
+    changes = [day for day in range(1, len(journey)) if journey[day] != journey[day - 1]]
+    collections, drops = changes[::2], changes[1::2]
+    return [
+        Leg(journey[collected], collected, journey[dropped], dropped)
+        for collected, dropped in zip(collections, drops)
+    ]
