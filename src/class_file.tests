@@ -1,3 +1,4 @@
+import ./class_fixtures { expect_report, printed_puzzle }
 import ./fixtures { row_of_islands, ship }
 
 // Its islands are Auk Rock, Beacon Cay, Coral Isle and Dune Head.
@@ -9,8 +10,8 @@ fn any_puzzle(_edition: Edition) -> Puzzle {
 
 fn pupils_in(lines: Str) -> List<Pupil> { read("Puzzle 1, easy\n{lines}", any_puzzle)[0].pupils }
 
-fn complaints(text: Str) -> List<Text> {
-  _ = read(text, any_puzzle) catch e { return e.lines.map(line => line.describe()) }
+fn complaints(text: Str, make: fn(Edition) -> Puzzle = any_puzzle) -> List<Text> {
+  _ = read(text, make) catch e { return e.lines.map(line => line.describe()) }
   []
 }
 
@@ -88,6 +89,49 @@ test "a name may have a comma, or look like a misspelt heading" {
   expect pupils_in("{name}:") == [Pupil { name, columns: [] }]
 }
 
+test "a heading may end in a colon" {
+  expect_report(
+    "Puzzle 25, easy\nAna: T 4 F 5, K 6 C 8\nPuzzle 56, easy:\nBo: L 4 I 7, T 12 G 15\n",
+    """
+      Puzzle 25, easy: home on day 8.
+      Ana: right.
+      Puzzle 56, easy: home on day 15.
+      Bo: right.
+      2 marked: 2 right, 0 late, 0 unfinished, 0 broken.
+      """,
+  )
+}
+
+test "a loosely typed heading with a colon is told from a pupil with no legs" {
+  expect_report(
+    "  puzzle 25 , EASY : \r\nAna: T 4 F 5, K 6 C 8\r\nEli:\r\n"
+      + "Puzzle 1290, hard:\r\nBen: N 1 D 4, T 13 B 20, K 21 G 23, W 30 C 34\r\nEli:\r\n",
+    """
+      Puzzle 25, easy: home on day 8.
+      Ana: right.
+      Eli: unfinished at Dolphin Rock.
+      Puzzle 1290, hard: home on day 24.
+      Ben: late by 10 days.
+        Taking Nightjar on day 1 loses 10 days.
+      Eli: unfinished at Eider Reef.
+      4 marked: 1 right, 1 late, 2 unfinished, 0 broken.
+      """,
+  )
+}
+
+test "any other line that begins with the word Puzzle stops the marking" {
+  (lines, number) = each(
+    ("Puzzle 56, easy Bo: L 4 I 7, T 12 G 15\n", 3),
+    ("Puzzle 56 easy:\nBo: L 4 I 7, T 12 G 15\n", 3),
+    ("Puzzle 56:\nBo: L 4 I 7, T 12 G 15\n", 3),
+    ("\n  PUZZLE56:\nBo: L 4 I 7, T 12 G 15\n", 4),
+  )
+  expect complaints("Puzzle 25, easy\nAna: T 4 F 5, K 6 C 8\n{lines}", printed_puzzle) == [
+    "line {number}: expected a heading like \"Puzzle 25, easy\" on its own line,"
+      + " since a name can't begin with the word \"Puzzle\"",
+  ]
+}
+
 test "a line that's nearly a heading fits neither form" {
   line = each(
     "Puzzle 1",
@@ -126,6 +170,41 @@ test "however a heading is typed, the pupil under it gets that puzzle or nobody 
     expect complaints(text) is [only]
       and only.starts_with(`line 3: expected a heading like "Puzzle 25, easy"`)
   }
+}
+
+test "a name that doesn't begin with the word Puzzle is a pupil's" {
+  expect_report(
+    """
+      Puzzle 25, easy
+      Puzzler: T 4 F 5, K 6 C 8
+      Smith, Ana: T 4 F 5
+      12:
+      Ana Puzzle 2: T 4 F 5, K 6 C 13
+      """,
+    """
+      Puzzle 25, easy: home on day 8.
+      Puzzler: right.
+      Smith, Ana: unfinished at Fern Cay.
+      12: unfinished at Dolphin Rock.
+      Ana Puzzle 2: late by 5 days.
+        Getting off at Cockle Sands on day 13 loses 5 days.
+      4 marked: 1 right, 1 late, 2 unfinished, 0 broken.
+      """,
+  )
+}
+
+test "a misspelt heading with a colon is marked as a pupil" {
+  expect_report(
+    "Puzzle 2687, easy\nAna: P 3 F 5, S 6 H 8, T 9 A 13\nBo: K 2 E 5\nPuzle 56, easy:\n",
+    """
+      Puzzle 2687, easy: home on day 13.
+      Ana: right.
+      Bo: unfinished at Eel Holm.
+        Taking Kingfisher on day 2 loses 24 days.
+      Puzle 56, easy: unfinished at Ink Head.
+      3 marked: 1 right, 0 late, 2 unfinished, 0 broken.
+      """,
+  )
 }
 
 test "a name can begin with Puzzle only if a letter comes next" (drawn: Char) {

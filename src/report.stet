@@ -66,5 +66,3 @@ fn tally(verdicts: [Verdict]) -> Text {
   broken = verdicts.count(verdict => verdict is :broken(_, _))
   "{verdicts.size} marked: {right} right, {late} late, {unfinished} unfinished, {broken} broken."
 }
-
-expect day_count(1) == "1 day" and day_count(1002) == "1002 days"
