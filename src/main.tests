@@ -5,9 +5,52 @@ import server/scenarios {
 import ./key
 import ./sheet
 
-fn with_tool(scene: fn()) {
-  scenarios.run(main, autostart: false, files: [("notes", "not a folder")], scene)
+fn with_tool(scene: fn()) { scenarios.run(main, autostart: false, scene) }
+
+// The command line
+
+test "a wrong command line is refused" with scenarios {
+  with_tool(() => {
+    result = run_command(each("", "out --seed -1", "out --seed x", "out --level fiendish"))
+    expect result.exit_code == 2 and result.stdout == "" and result.stderr != ""
+  })
 }
+
+test "a missing folder is asked for by name" with scenarios {
+  with_tool(() => {
+    result = run_command("--level easy")
+    expect result.exit_code == 2 and result.stdout == "" and result.stderr.contains("FOLDER")
+  })
+}
+
+test "any other paper is refused by name, and nothing is saved" with scenarios {
+  with_tool(() => {
+    result = run_command("--seed 7 {each("--paper legal out", "out --paper a3", "out --paper")}")
+    expect result.exit_code == 2 and result.stdout == "" and result.stderr.contains("--paper")
+    expect read_file("out/medium-7-sheet.svg") is none and read_file("out/medium-7-key.svg") is none
+  })
+}
+
+test "any other hint is refused by name, and nothing is saved" with scenarios {
+  with_tool(() => {
+    hint = each("3", "0", "-1", "1.5", "one", "")
+    result = run_command("--level hard --seed 77 out --hint {hint}")
+    expect result.exit_code == 2 and result.stdout == "" and result.stderr.contains("--hint")
+    expect read_file("out/hard-77-hint{hint}-sheet.svg") is none
+    expect read_file("out/hard-77-sheet.svg") is none and read_file("out/hard-77-key.svg") is none
+  })
+}
+
+test "--mark is refused with a folder, level, seed, paper or hint, even the default"
+    with scenarios {
+  with_tool(() => {
+    extra = each("out", "--level medium", "--seed 25", "--paper a4", "--hint 1", "--hint 2")
+    result = run_marking("Puzzle 25, easy\nAna: T 4 F 5, K 6 C 8\n", extra)
+    expect result.exit_code == 2 and result.stdout == "" and result.stderr.contains("--mark")
+  })
+}
+
+// Saving a puzzle
 
 test "it saves the puzzle in a new folder, and prints what it saved" with scenarios {
   with_tool(() => {
@@ -36,35 +79,6 @@ test "Letter pages are Letter's size, and A4 pages replace them" with scenarios 
   })
 }
 
-test "any other paper is refused by name, and nothing is saved" with scenarios {
-  with_tool(() => {
-    result = run_command("--seed 7 {each("--paper legal out", "out --paper a3", "out --paper")}")
-    expect result.exit_code == 2 and result.stdout == "" and result.stderr.contains("--paper")
-    expect read_file("out/medium-7-sheet.svg") is none and read_file("out/medium-7-key.svg") is none
-  })
-}
-
-test "a wrong command line is refused" with scenarios {
-  with_tool(() => {
-    result = run_command(each("", "out --seed -1", "out --seed x", "out --level fiendish"))
-    expect result.exit_code == 2 and result.stdout == "" and result.stderr != ""
-  })
-}
-
-test "a missing folder is asked for by name" with scenarios {
-  with_tool(() => {
-    result = run_command("--level easy")
-    expect result.exit_code == 2 and result.stdout == "" and result.stderr.contains("FOLDER")
-  })
-}
-
-test "a folder that can't be made is reported" with scenarios {
-  with_tool(() => {
-    expect run_command("--level easy --seed 7 notes")
-      == CommandResult { exit_code: 1, stderr: "letters: \"notes\": it isn't a folder\n" }
-  })
-}
-
 test "files of the same name are replaced, and others are left alone" with scenarios {
   with_tool(() => {
     expect run_command("--level easy --seed 7 fresh").exit_code == 0
@@ -78,6 +92,20 @@ test "files of the same name are replaced, and others are left alone" with scena
     }
 
     expect read_file("used/easy-8-key.svg") == "old"
+  })
+}
+
+test "two runs can save in one new folder at the same time" with scenarios {
+  with_tool(() => {
+    check_concurrent("--level easy --seed 7 out", "--level easy --seed {each(7, 8)} out")
+  })
+}
+
+test "a folder that can't be made is reported" with scenarios {
+  with_tool(() => {
+    write_file("notes", "not a folder")
+    expect run_command("--level easy --seed 7 notes")
+      == CommandResult { exit_code: 1, stderr: "letters: \"notes\": it isn't a folder\n" }
   })
 }
 
@@ -102,11 +130,7 @@ test "a full disk is reported, and leaves the old pages whole" with scenarios {
   })
 }
 
-test "two runs can save in one new folder at the same time" with scenarios {
-  with_tool(() => {
-    check_concurrent("--level easy --seed 7 out", "--level easy --seed {each(7, 8)} out")
-  })
-}
+// Hints
 
 // Returns the words of "Your route" on a saved sheet, a row at a time.
 fn route_words(name: Str) -> Text {
@@ -184,89 +208,83 @@ test "a seed that's drawn is only passed over if its answer is too short for the
   expect edition.seed == chosen and puzzle.fleet == maker.make(:easy, chosen).fleet
 }
 
-test "any other hint is refused by name, and nothing is saved" with scenarios {
-  with_tool(() => {
-    hint = each("3", "0", "-1", "1.5", "one", "")
-    result = run_command("--level hard --seed 77 out --hint {hint}")
-    expect result.exit_code == 2 and result.stdout == "" and result.stderr.contains("--hint")
-    expect read_file("out/hard-77-hint{hint}-sheet.svg") is none
-    expect read_file("out/hard-77-sheet.svg") is none and read_file("out/hard-77-key.svg") is none
-  })
-}
+// Marking a file. Its lines are tested in class_file.tests, and the wording in report.tests.
 
-// Marks a file of these lines, and expects the report to be exactly those.
-fn expect_report(class: Str, printed: Str) {
-  with_tool(() => {
-    write_file("class.txt", class)
-    expect run_command("--mark class.txt") == CommandResult { stdout: "{printed}\n" }
-  })
+// Saves the class's file, and marks it.
+fn run_marking(class: Str, options: Str = "") -> CommandResult {
+  write_file("class.txt", class)
+  run_command("--mark class.txt {options}")
 }
 
 test "a class is marked in the file's order, with each pupil's losses" with scenarios {
-  expect_report(
+  class = """
+    Puzzle 1290, hard
+    Ana: Otter 3 Iguana Head 5, Thistle 7 Bramble 11, K 16 G 18, W 20 C 24
+    Ben: N 1 D 4, T 13 B 20, K 21 G 23, W 30 C 34
+    Cy: O 3 I 5, T 7 B 11, K 11 G 13, W 20 C 24
+    Dee: O 3 I 5, T 7 B 11, S 15 F 16
+    Eli:
     """
-      Puzzle 1290, hard
-      Ana: Otter 3 Iguana Head 5, Thistle 7 Bramble 11, K 16 G 18, W 20 C 24
-      Ben: N 1 D 4, T 13 B 20, K 21 G 23, W 30 C 34
-      Cy: O 3 I 5, T 7 B 11, K 11 G 13, W 20 C 24
-      Dee: O 3 I 5, T 7 B 11, S 15 F 16
-      Eli:
-      """,
+  printed = """
+    Puzzle 1290, hard: home on day 24.
+    Ana: right.
+    Ben: late by 10 days.
+      Taking Nightjar on day 1 loses 10 days.
+    Cy: broken in leg 3.
+      Kingfisher can't collect it until after day 11.
+    Dee: unfinished at Flint Holm.
+      Taking Starling on day 15 loses 10 days.
+    Eli: unfinished at Eider Reef.
+    5 marked: 1 right, 1 late, 2 unfinished, 1 broken.
     """
-      Puzzle 1290, hard: home on day 24.
-      Ana: right.
-      Ben: late by 10 days.
-        Taking Nightjar on day 1 loses 10 days.
-      Cy: broken in leg 3.
-        Kingfisher can't collect it until after day 11.
-      Dee: unfinished at Flint Holm.
-        Taking Starling on day 15 loses 10 days.
-      Eli: unfinished at Eider Reef.
-      5 marked: 1 right, 1 late, 2 unfinished, 1 broken.
-      """,
-  )
+  with_tool(() => {
+    expect run_marking(class) == CommandResult { stdout: "{printed}\n" }
+  })
 }
 
 test "two files that each begin with a byte-order mark can be joined" with scenarios {
-  expect_report(
-    "\u{feff}Puzzle 25, easy\r\nAna: T 4 F 5, K 6 C 8\r\n"
-      + "\u{feff}Puzzle 56, easy\r\nBo: L 4 I 7, T 12 G 15\r\n",
+  class = "\u{feff}Puzzle 25, easy\r\nAna: T 4 F 5, K 6 C 8\r\n"
+    + "\u{feff}Puzzle 56, easy\r\nBo: L 4 I 7, T 12 G 15\r\n"
+  printed = """
+    Puzzle 25, easy: home on day 8.
+    Ana: right.
+    Puzzle 56, easy: home on day 15.
+    Bo: right.
+    2 marked: 2 right, 0 late, 0 unfinished, 0 broken.
     """
-      Puzzle 25, easy: home on day 8.
-      Ana: right.
-      Puzzle 56, easy: home on day 15.
-      Bo: right.
-      2 marked: 2 right, 0 late, 0 unfinished, 0 broken.
-      """,
-  )
+  with_tool(() => {
+    expect run_marking(class) == CommandResult { stdout: "{printed}\n" }
+  })
 }
 
 test "byte-order marks may come before a name, in a route, alone or in pairs" with scenarios {
-  expect_report(
-    "\u{feff}Puzzle 25, easy\nAna: T 4 F 5, K 6 C 8\n\u{feff}Cy: T 4 F 5,\u{feff} K 6 C 8\n"
-      + "\u{feff}\n\u{feff}\u{feff}Puzzle 56, easy:\nBo: L 4 I 7, T 12 G 15\n\u{feff}",
+  class = "\u{feff}Puzzle 25, easy\nAna: T 4 F 5, K 6 C 8\n\u{feff}Cy: T 4 F 5,\u{feff} K 6 C 8\n"
+    + "\u{feff}\n\u{feff}\u{feff}Puzzle 56, easy:\nBo: L 4 I 7, T 12 G 15\n\u{feff}"
+  printed = """
+    Puzzle 25, easy: home on day 8.
+    Ana: right.
+    Cy: right.
+    Puzzle 56, easy: home on day 15.
+    Bo: right.
+    3 marked: 3 right, 0 late, 0 unfinished, 0 broken.
     """
-      Puzzle 25, easy: home on day 8.
-      Ana: right.
-      Cy: right.
-      Puzzle 56, easy: home on day 15.
-      Bo: right.
-      3 marked: 3 right, 0 late, 0 unfinished, 0 broken.
-      """,
-  )
+  with_tool(() => {
+    expect run_marking(class) == CommandResult { stdout: "{printed}\n" }
+  })
 }
 
 test "an empty file still has a tally" with scenarios {
-  expect_report("", "0 marked: 0 right, 0 late, 0 unfinished, 0 broken.")
+  with_tool(() => {
+    expect run_marking("")
+      == CommandResult { stdout: "0 marked: 0 right, 0 late, 0 unfinished, 0 broken.\n" }
+  })
 }
 
 test "if any line is bad, each one is reported and nobody is marked" with scenarios {
   with_tool(() => {
-    write_file(
-      "class.txt",
-      "Puzzle 25, easy\nAna: T 4 F 5, K 6 C 8\nBen: T 4 F, K 6 C 8\n\nCy: T 4 F 5, Walrus 6 C 8\n",
-    )
-    expect run_command("--mark class.txt") == CommandResult {
+    class =
+      "Puzzle 25, easy\nAna: T 4 F 5, K 6 C 8\nBen: T 4 F, K 6 C 8\n\nCy: T 4 F 5, Walrus 6 C 8\n"
+    expect run_marking(class) == CommandResult {
       exit_code: 1,
       stderr: "letters: line 3: leg 1 should be a ship, a day, an island and a day\n"
         + "letters: line 5: there's no ship \"Walrus\" in Puzzle 25, easy\n",
@@ -281,15 +299,5 @@ test "a class's file that can't be read is reported" with scenarios {
     name = each("missing.txt", "folder", "latin-1.txt")
     result = run_command("--mark {name}")
     expect result.exit_code == 1 and result.stdout == "" and result.stderr.contains(name)
-  })
-}
-
-test "--mark is refused with a folder, level, seed, paper or hint, even the default"
-    with scenarios {
-  with_tool(() => {
-    write_file("class.txt", "Puzzle 25, easy\nAna: T 4 F 5, K 6 C 8\n")
-    extra = each("out", "--level medium", "--seed 25", "--paper a4", "--hint 1", "--hint 2")
-    result = run_command("--mark class.txt {extra}")
-    expect result.exit_code == 2 and result.stdout == "" and result.stderr.contains("--mark")
   })
 }
