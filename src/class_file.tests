@@ -1,12 +1,8 @@
 import ./class_fixtures { expect_report, printed_puzzle }
-import ./fixtures { row_of_islands, ship }
+import ./fixtures { two_ships }
 
-// Its islands are Auk Rock, Beacon Cay, Coral Isle and Dune Head.
-fn any_puzzle(_edition: Edition) -> Puzzle {
-  Puzzle(row_of_islands(), [ship("01....2", "Petrel"), ship("..032", "Wren")], 12) catch _ {
-    panic("the puzzle is fair")
-  }
-}
+// Its ships are Petrel and Wren, and its islands Auk Rock, Beacon Cay, Coral Isle and Dune Head.
+fn any_puzzle(_edition: Edition) -> Puzzle { two_ships() }
 
 fn pupils_in(lines: Str) -> List<Pupil> { read("Puzzle 1, easy\n{lines}", any_puzzle)[0].pupils }
 
@@ -61,14 +57,14 @@ const bad_file = "Ana:\nPuzzle 1, easy\n\nPuzzle 2:\n: W 3 C 5\nBo W 3\nCy: W 3 
   + "Dee: W 3 C 1000\nEli: Wr 3 C 5\nFay: W 3 Coral Cay 5"
 
 // Returns the text with a byte-order mark at each of these places, which count its characters.
-fn with_marks(text: Str, places: [Int]) -> Text {
-  var marked = ""
+fn with_byte_order_marks(text: Str, places: [Int]) -> Text {
+  var sprinkled = ""
   for at, c in text.char_list() {
-    marked.add("\u{feff}".repeat(places.count(place => place == at)))
-    marked.push_char(c)
+    sprinkled.add("\u{feff}".repeat(places.count(place => place == at)))
+    sprinkled.push_char(c)
   }
 
-  marked + "\u{feff}".repeat(places.count(place => place >= text.char_count()))
+  sprinkled + "\u{feff}".repeat(places.count(place => place >= text.char_count()))
 }
 
 test "byte-order marks change nothing that's read or refused, wherever they are" (places: [u8]) {
@@ -76,8 +72,8 @@ test "byte-order marks change nothing that's read or refused, wherever they are"
 
   text = each(good_file, bad_file)
   everywhere = List.filled_by(text.char_count() + 1, at => at)
-  marks = each(places.map(place => Int(place)), everywhere, everywhere + everywhere)
-  expect outcome(with_marks(text, marks)) == outcome(text)
+  chosen = each(places.map(place => Int(place)), everywhere, everywhere + everywhere)
+  expect outcome(with_byte_order_marks(text, chosen)) == outcome(text)
 }
 
 test "a name can't be blank, or begin with the word Puzzle" {

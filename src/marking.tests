@@ -1,9 +1,6 @@
-import ./fixtures { row_of_islands, ship }
+import ./fixtures { two_ships }
 
-// The letter starts on island 0, and island 2 is home. The answer is ship 1, from day 3 to day 5.
-fn two_ships() -> Puzzle {
-  Puzzle(row_of_islands(), [ship("01....2"), ship("..032")], 12)
-}
+// In all of these, the letter starts on island 0, and island 2 is home.
 
 // Each leg is in the sheet's order: a ship, a day, an island and a day.
 fn marked(legs: [(ShipId, Int, IslandId, Int)]) -> Mark {
